@@ -1,0 +1,16 @@
+# Notes
+
+## Open questions about the spec
+1. **What if the balance is less than the fee?** Taking what's left would break "every charge equals the amount disclosed", so that month charges nothing. A card can keep a small balance for good.
+2. **On which day is a fee due?** The spec doesn't say. Here it's 00:00 UTC on the 1st of each calendar month that begins after the dormant period has ended. The first fee can be up to a month later than the anniversary, and is never earlier.
+3. **Is a month that was missed charged later?** No. If the ledger or the scheduler is down until a month has ended, the issuer loses that fee, so that fees never pile up on a holder.
+4. **What if activity is reported after the fee that it should have stopped?** The fee is refunded, so the month comes to nothing.
+5. **What if the card is used after a fee came due, but before the ledger took it?** The fee is dropped, since the card is no longer dormant. If the ledger had already taken it, it stands.
+
+## Rules that must always hold
+1. If I made a purchase, a reload or a balance check in the dormant period before a fee came due, that fee costs me nothing.
+2. No fee is taken until the whole disclosed period has passed since my card was sold.
+3. A fee never takes more than is on my card, so my balance never goes negative.
+4. I'm charged at most once for any month, however often the fee is retried.
+5. A charge is exactly the amount that was printed when my card was sold, and never a later rate.
+6. Support never tells me that a fee wasn't taken when it was.
