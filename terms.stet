@@ -1,0 +1,14 @@
+// What the issuer tells the package: a card's terms, and how the card is used.
+
+import ./months { month_count }
+
+pub type Money = Decimal(2)
+pub type Fee = Money where it > 0
+pub type DormantMonths = Int where 1 <= it < month_count
+
+// What was disclosed when a card was sold.
+pub data Terms { monthly_fee: Fee, dormant_months: DormantMonths = 12 }
+
+pub type ActivityKind = purchase | reload | balance_check
+
+pub data Activity { kind: ActivityKind, at: Moment }
