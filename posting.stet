@@ -1,0 +1,66 @@
+// The ledger's side of a fee.
+//
+// Only the ledger can test a balance and change it in one step, and only the ledger knows whether a
+// request whose reply was lost took effect. So it keeps one Outcome for each card and month, and
+// calls `Request.apply` inside its own transaction to learn what to write.
+
+import time { YearMonth }
+import ./terms { Activity, Fee, Money }
+
+// Asks the ledger to settle one card's fee for one month. It's safe to send any number of times.
+pub data Request { card_id: Text, month: YearMonth, fee: Fee, action: Action }
+
+// A fee that isn't to be charged is sent too, since an earlier try to charge it may have gone
+// through, or may still be on its way.
+pub type Action =
+  | charge
+  | waive(Activity)   // The card was used in the dormant period. This also refunds a charge.
+  | cancel(Activity)  // The card was used after the fee came due.
+  | expire            // The month has ended.
+
+// How a month's fee was settled. It's final, except that a charge can be refunded.
+pub type Outcome =
+  | charged(Fee)
+  | low_balance(Money)
+  | waived(Activity)
+  | refunded(Fee, Activity)
+  | canceled(Activity)
+  | expired
+
+// What the ledger has to write, in one transaction. The change is added to the card's balance.
+pub data Posting { outcome: Outcome, balance_change: Money = 0 }
+
+// What the month has cost the holder.
+pub fn Outcome.cost(self) -> Money {
+  if self is :charged(fee) { fee } else { 0 }
+}
+
+// Decides the request, given the card's balance and the outcome that the ledger already has for
+// this card and month.
+pub fn Request.apply(self, balance: Money, earlier: Outcome?) -> Posting {
+  // Money is taken exactly when a month's first request is a charge that the balance covers.
+  claim (result.balance_change < 0) == (earlier is none and @action is :charge and @fee <= balance)
+  claim if result.balance_change < 0 { result.balance_change == -@fee }
+  claim if balance >= 0 { balance + result.balance_change >= 0 }
+
+  // The outcome accounts for all the money that has moved.
+  claim result.outcome.cost() == (earlier?.cost() else 0) - result.balance_change
+  claim if @action is :waive(_) { result.outcome.cost() == 0 }
+  claim if earlier is some(outcome) and @action is not :waive(_) { result.outcome == outcome }
+
+  if earlier is some(outcome) {
+    if outcome is :charged(fee) and @action is :waive(activity) {
+      return Posting { outcome: :refunded(fee, activity), balance_change: fee }
+    }
+
+    return Posting { outcome }
+  }
+
+  match @action {
+    :charge if @fee <= balance => Posting { outcome: :charged(@fee), balance_change: -Money(@fee) }
+    :charge => Posting { outcome: :low_balance(balance) }
+    :waive(activity) => Posting { outcome: :waived(activity) }
+    :cancel(activity) => Posting { outcome: :canceled(activity) }
+    :expire => Posting { outcome: :expired }
+  }
+}
