@@ -3,19 +3,32 @@
 // A month's fee comes due as that month begins. So a card that's sold or used at any time in
 // January, with a period of 12 months, owes nothing until February 1 of the next year.
 
-import ./months { month_of }
+import ./months { MonthNumber, month_count, month_number, month_of, year_month }
+import ./posting { Action, Outcome, Request }
 import ./terms { Activity, Terms }
 
 pub type Card {
+  pub readonly id: Text,
   pub readonly terms: Terms,
   pub readonly sold_at: Moment,
 
   // The latest activity of each month that had any. No rule needs the others, and leaving them out
   // keeps a busy card small.
   pub readonly activities: List<Activity> = [],
-}
 
-pub fn Card.new(terms: Terms, sold_at: Moment) -> Card { Card { terms, sold_at } }
+  // What the ledger has confirmed, for each month in turn from the first fee's. The next month is
+  // the one that's scheduled. None is skipped, even while the card is in use, so a schedule that's
+  // restored from an old copy still hears of every charge that the ledger has made.
+  pub readonly outcomes: List<Outcome> = [],
+}
+  claim every outcome in @outcomes { outcome.cost() == 0 or outcome.cost() == @terms.monthly_fee }
+  claim @outcomes.is_empty()
+    or month_of(@sold_at) + @terms.dormant_months + @outcomes.size < month_count
+  claim every method {
+    @id == old @id and @terms == old @terms and @sold_at == old @sold_at
+  }
+
+pub fn Card.new(id: Str, terms: Terms, sold_at: Moment) -> Card { Card { id, terms, sold_at } }
 
 // Reports may come late, out of order or more than once.
 pub fn Card.report(edit self, activity: Activity) {
@@ -41,12 +54,120 @@ pub spec fn Card.was_used_in(self, month: Int) -> Bool {
 // The first month that begins after the card's sale and a whole dormant period.
 pub fn Card.first_fee_month(self) -> Int { month_of(@sold_at) + @terms.dormant_months + 1 }
 
+// The month of the next fee, which may be past the end of the calendar.
+pub fn Card.scheduled_month(self) -> Int { @first_fee_month() + @outcomes.size }
+
+pub fn Card.outcome(self, month: MonthNumber) -> Outcome? {
+  @outcomes.get(month - @first_fee_month())
+}
+
 // The latest activity in the dormant period before a month's fee comes due. If there is one, the
 // fee must charge nothing.
 pub fn Card.activity_in_period(self, month: Int) -> Activity? {
+  claim (result is not none) == @was_used_in_period(month)
+
+  @latest_activity(month - @terms.dormant_months, month)
+}
+
+pub spec fn Card.was_used_in_period(self, month: Int) -> Bool {
+  @activities.any(activity => 1 <= month - month_of(activity.at) <= @terms.dormant_months)
+}
+
+// The latest activity from the start of one month until the start of another.
+pub fn Card.latest_activity(self, from: Int, until: Int) -> Activity? {
+  claim (result is not none) == @activities.any(activity => from <= month_of(activity.at) < until)
+
   @activities
-    .filter(
-      activity => month_of(activity.at) < month <= month_of(activity.at) + @terms.dormant_months
-    )
+    .filter(activity => from <= month_of(activity.at) < until)
     .max_by(activity => activity.at)
+}
+
+// What to do about a fee that has come due. This is asked again for each try, so a retry sees the
+// activity since the last one.
+pub fn Card.action_for(self, month: MonthNumber, now: Moment) -> Action {
+  claim (result is :waive(_)) == @was_used_in_period(month)
+  claim (result is :charge)
+    == (month == month_of(now)
+      and @activities.all(activity => month - month_of(activity.at) > @terms.dormant_months))
+
+  if @activity_in_period(month) is some(activity) { return :waive(activity) }
+  if month != month_of(now) { return :expire }
+  if @latest_activity(month, month_count) is some(activity) { return :cancel(activity) }
+  :charge
+}
+
+// The first month that was charged although, by a report that came too late, the card had been
+// used.
+fn Card.month_to_refund(self) -> Int? {
+  first = @first_fee_month()
+  for index, outcome in @outcomes {
+    if outcome is :charged(_) and @activity_in_period(first + index) is not none {
+      return first + index
+    }
+  }
+
+  none
+}
+
+// The request that's waiting to go to the ledger, if there is one. Refunds come first.
+pub fn Card.next_request(self, now: Moment) -> Request? {
+  claim if result is some(request) { request.card_id == @id and request.fee == @terms.monthly_fee }
+
+  // The only fee that's charged is the current month's, and only if it's not yet settled.
+  claim if result is some(request) and request.action is :charge {
+    month_number(request.month) == month_of(now) and month_of(now) == @scheduled_month()
+  }
+
+  // There's work to do until every fee that's due is settled, and every wrong one refunded.
+  claim (result is none) == (@scheduled_month() > month_of(now) and not @owes_refund())
+
+  // A dormant card is charged.
+  claim if @scheduled_month() == month_of(now) and not @owes_refund() {
+    if @activities.all(activity => month_of(now) - month_of(activity.at) > @terms.dormant_months) {
+      result is some(request) and request.action is :charge
+    }
+  }
+
+  month = @month_to_refund() else {
+    if @scheduled_month() > month_of(now) { return none }
+    @scheduled_month()
+  }
+
+  Request {
+    card_id: @id,
+    month: year_month(month),
+    fee: @terms.monthly_fee,
+    action: @action_for(month, now),
+  }
+}
+
+pub spec fn Card.owes_refund(self) -> Bool {
+  any index in 0..@outcomes.size {
+    @outcomes[index].cost() > 0 and @was_used_in_period(@first_fee_month() + index)
+  }
+}
+
+// Records the ledger's answer for a month. When runs overlap, answers can be repeated or arrive out
+// of order, so the only one that replaces another is a refund.
+pub fn Card.settle(edit self, month: MonthNumber, outcome: Outcome) {
+  require @first_fee_month() <= month <= @scheduled_month()
+  require outcome.cost() == 0 or outcome.cost() == @terms.monthly_fee
+
+  claim @outcome(month) == match (old self).outcome(month) {
+    some(earlier) => if earlier.cost() > 0 { outcome } else { earlier }
+    none => outcome
+  }
+
+  claim every other: MonthNumber {
+    other == month or @outcome(other) == (old self).outcome(other)
+  }
+
+  claim @activities == old @activities
+
+  index = month - @first_fee_month()
+  if index == @outcomes.size {
+    @outcomes.push(outcome)
+  } else if @outcomes[index] is :charged(_) {
+    @outcomes[index] = outcome
+  }
 }

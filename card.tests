@@ -1,10 +1,9 @@
 import ./helpers { at, month }
-import ./months { month_number }
 import ./terms { ActivityKind }
 
-fn sold_on(date: Str) -> Card { Card.new(Terms { monthly_fee: 2.50 }, at(date)) }
+fn sold_on(date: Str) -> Card { Card.new("ann", Terms { monthly_fee: 2.50 }, at(date)) }
 
-fn number(text: Str) -> Int { month_number(month(text)) }
+fn number(text: Str) -> MonthNumber { month_number(month(text)) }
 
 fn purchase(date: Str) -> Activity { Activity { kind: :purchase, at: at(date) } }
 
@@ -16,7 +15,7 @@ test "the first fee is for the first month that begins after the dormant year" {
 }
 
 test "a card keeps to the period that it disclosed" {
-  card = Card.new(Terms { monthly_fee: 2.50, dormant_months: 24 }, at("2027-01-15"))
+  card = Card.new("ann", Terms { monthly_fee: 2.50, dormant_months: 24 }, at("2027-01-15"))
   expect card.first_fee_month() == number("2029-02")
 }
 
@@ -39,4 +38,62 @@ test "reports may be repeated or out of order" {
 
   expect card.activities.size == 2
   expect card.activity_in_period(number("2028-02")) == purchase("2027-06-20")
+}
+
+fn Card.next_step(self, now: Str) -> (Text, Action)? {
+  request = try @next_request(at(now))
+  ("{request.month}", request.action)
+}
+
+test "a fee comes due as its month begins, and then the next is scheduled" {
+  var card = sold_on("2027-01-15")
+  expect card.next_step("2028-01-31T23:59:59Z") is none
+  expect card.next_request(at("2028-02-01"))
+    == Request { card_id: "ann", month: month("2028-02"), fee: 2.50, action: :charge }
+
+  card.settle(number("2028-02"), :charged(2.50))
+  expect card.next_step("2028-02-29") is none
+  expect card.next_step("2028-03-01") == ("2028-03", :charge)
+}
+
+test "a fee that comes due after activity is waived" {
+  var card = sold_on("2027-01-15")
+  card.report(purchase("2027-02-01"))
+  expect card.next_step("2028-02-01") == ("2028-02", :waive(purchase("2027-02-01")))
+}
+
+test "activity from the moment that a fee comes due cancels it" {
+  var card = sold_on("2027-01-15")
+  activity = purchase(each("2028-02-01", "2028-02-03", "9999-12-31"))
+  card.report(activity)
+  expect card.next_step("2028-02-04") == ("2028-02", :cancel(activity))
+}
+
+test "a fee expires when its month ends" {
+  expect sold_on("2027-01-15").next_step("2028-03-01") == ("2028-02", :expire)
+}
+
+test "a late report has a charge refunded, before anything else" {
+  var card = sold_on("2027-01-15")
+  card.settle(number("2028-02"), :charged(2.50))
+  card.settle(number("2028-03"), :charged(2.50))
+
+  late = purchase("2028-02-29T23:59:59Z")
+  card.report(late)
+  expect card.next_step("2028-04-01") == ("2028-03", :waive(late))
+
+  card.settle(number("2028-03"), :refunded(2.50, late))
+  expect card.next_step("2028-04-01") == ("2028-04", :waive(late))
+}
+
+test "a slow answer doesn't undo a refund" {
+  var card = sold_on("2027-01-15")
+  refund = Outcome.refunded(2.50, purchase("2028-01-31"))
+  card.settle(number("2028-02"), refund)
+  card.settle(number("2028-02"), :charged(2.50))
+  expect card.outcomes == [refund]
+}
+
+test "a period that runs past the end of the calendar never has a fee" {
+  expect sold_on("9999-01-01").next_step("9999-12-31") is none
 }

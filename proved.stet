@@ -1,5 +1,8 @@
 // Laws about several calls. This file is only here for its proofs, and users can't import it.
 
+import time
+import ./card { Card }
+import ./months { month_of }
 import ./posting { Action, Outcome, Request }
 import ./terms { Fee, Money }
 
@@ -27,4 +30,53 @@ pub fn total_change(fee: Fee, deliveries: [Delivery]) -> Money {
   }
 
   total
+}
+
+// Whether a whole period of calendar months has passed. This counts by dates, as a holder would,
+// and shares nothing with the code's month numbers.
+spec fn has_passed(months: Int, since: Moment, now: Moment) -> Bool {
+  time.date(since).plus_months(months) is some(last_day) and last_day < time.date(now)
+}
+
+// No charge is requested until the disclosed period has passed since the sale and every activity.
+pub proof fn a_charge_waits_for_the_whole_period(card: Card, now: Moment) {
+  require card.next_request(now) is some(request) and request.action is :charge
+
+  claim has_passed(card.terms.dormant_months, card.sold_at, now)
+  claim every activity in card.activities {
+    has_passed(card.terms.dormant_months, activity.at, now)
+  }
+}
+
+// In elapsed time, a disclosed year is never short, whatever the leap days or the time of day.
+pub proof fn a_year_is_at_least_365_days(card: Card, now: Moment) {
+  require card.terms.dormant_months >= 12
+  require card.next_request(now) is some(request) and request.action is :charge
+
+  claim now - card.sold_at > 365 * 24h
+  claim every activity in card.activities { now - activity.at > 365 * 24h } by {
+    thirteen_months_apart(activity.at, now)
+  }
+
+  thirteen_months_apart(card.sold_at, now)
+}
+
+proof fn thirteen_months_apart(since: Moment, now: Moment) {
+  require month_of(now) - month_of(since) > 12
+
+  claim now - since > 365 * 24h
+
+  start = time.date(since)
+  end = time.date(now)
+  anniversary = time.Date {
+    year: start.year + 1,
+    month: start.month,
+    day: min(start.day, time.days_in_month(start.year + 1, start.month)),
+  }
+
+  time.epoch_day_is_monotonic(anniversary, end)
+  prove anniversary.day_number() - start.day_number() >= 365 by { cases start.month }
+  prove end.day_number() - start.day_number() > 365
+  time.date_round_trip_from_day((time.epoch_ms(since) + 62_167_219_200_000) / 86_400_000 - 719_528)
+  time.date_round_trip_from_day((time.epoch_ms(now) + 62_167_219_200_000) / 86_400_000 - 719_528)
 }
