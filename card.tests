@@ -1,11 +1,11 @@
-import ./helpers { at, month }
+import ./dormancy { moment, month }
 import ./terms { ActivityKind }
 
-fn sold_on(date: Str) -> Card { Card.new("ann", Terms { monthly_fee: 2.50 }, at(date)) }
+fn sold_on(date: Str) -> Card { Card.new("ann", Terms { monthly_fee: 2.50 }, moment(date)) }
 
 fn number(text: Str) -> MonthNumber { month_number(month(text)) }
 
-fn purchase(date: Str) -> Activity { Activity { kind: :purchase, at: at(date) } }
+fn purchase(date: Str) -> Activity { Activity { kind: :purchase, at: moment(date) } }
 
 test "the first fee is for the first month that begins after the dormant year" {
   expect sold_on("2027-01-01").first_fee_month() == number("2028-02")
@@ -15,13 +15,13 @@ test "the first fee is for the first month that begins after the dormant year" {
 }
 
 test "a card keeps to the period that it disclosed" {
-  card = Card.new("ann", Terms { monthly_fee: 2.50, dormant_months: 24 }, at("2027-01-15"))
+  card = Card.new("ann", Terms { monthly_fee: 2.50, dormant_months: 24 }, moment("2027-01-15"))
   expect card.first_fee_month() == number("2029-02")
 }
 
 test "each kind of activity covers the next twelve fees" {
   var card = sold_on("2027-01-15")
-  activity = Activity { kind: each(ActivityKind.all), at: at("2028-03-31T23:59:59Z") }
+  activity = Activity { kind: each(ActivityKind.all), at: moment("2028-03-31T23:59:59Z") }
   card.report(activity)
 
   expect card.activity_in_period(number("2028-03")) is none
@@ -41,14 +41,14 @@ test "reports may be repeated or out of order" {
 }
 
 fn Card.next_step(self, now: Str) -> (Text, Action)? {
-  request = try @next_request(at(now))
+  request = try @next_request(moment(now))
   ("{request.month}", request.action)
 }
 
 test "a fee comes due as its month begins, and then the next is scheduled" {
   var card = sold_on("2027-01-15")
   expect card.next_step("2028-01-31T23:59:59Z") is none
-  expect card.next_request(at("2028-02-01"))
+  expect card.next_request(moment("2028-02-01"))
     == Request { card_id: "ann", month: month("2028-02"), fee: 2.50, action: :charge }
 
   card.settle(number("2028-02"), :charged(2.50))

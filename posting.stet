@@ -64,3 +64,13 @@ pub fn Request.apply(self, balance: Money, earlier: Outcome?) -> Posting {
     :expire => Posting { outcome: :expired }
   }
 }
+
+// Whether a ledger that follows `apply` could give this answer. Any other mustn't be believed.
+pub fn Request.allows(self, outcome: Outcome) -> Bool {
+  if outcome is :charged(fee) { fee == @fee and @action is not :waive(_) } else { true }
+}
+
+// Why a request has to be sent again. In every case, it may or may not have taken effect.
+pub type Problem = ledger_failed(Text) | timed_out | canceled | bad_answer
+
+pub data FailedTry { card_id: Text, month: YearMonth, at: Moment, problem: Problem }

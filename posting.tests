@@ -1,4 +1,4 @@
-import ./helpers { at, month }
+import ./dormancy { month }
 
 const purchase = Activity { kind: :purchase, at: Moment.epoch() }
 
