@@ -1,3 +1,6 @@
+import sim
+import tasks
+
 with dormancy
 
 const standard = Terms { monthly_fee: 2.50 }
@@ -76,4 +79,119 @@ test "an unknown card or an impossible time is refused" {
   expect Fees.report("ann", :reload, impossible) fails :time_out_of_range
   expect Fees.report("bo", :reload, Clock.now()) fails :unknown_card
   expect run_card("bo") fails :unknown_card
+}
+
+test "a fee that fails is retried, and charged once" {
+  sell("ann")
+  Ledger.fail_next(each(Fault.all))
+  expect run_on("2028-02-01") == [
+    FailedTry {
+      card_id: "ann",
+      month: month("2028-02"),
+      at: moment("2028-02-01"),
+      problem: :ledger_failed("the connection was lost"),
+    },
+  ]
+
+  expect run_on("2028-02-02").is_empty()
+  Ledger.deliver_held()
+  expect movements() == ["2028-02 -2.50"]
+}
+
+test "a fee isn't charged if the card is used before the retry" {
+  sell("ann")
+  Ledger.fail_next(each(:refused, :held_up))
+  expect run_on("2028-02-01").size == 1
+
+  Fees.report("ann", :balance_check, moment("2028-02-02"))
+  expect run_on("2028-02-03").is_empty()
+  Ledger.deliver_held()
+  expect movements().is_empty()
+}
+
+test "a late report has every fee that it should have stopped refunded" {
+  sell("ann")
+  run_months("2028-02", "2028-04")
+  Fees.report("ann", :purchase, moment("2027-03-31"))
+  Ledger.fail_next(each(Fault.all))
+  expect run_due().size == 1 and run_due().is_empty()
+
+  Ledger.deliver_held()
+  expect movements()[3..] == ["2028-02 2.50", "2028-03 2.50"]
+  expect Ledger.balances["ann"] == 22.50
+}
+
+test "months that were missed aren't charged later" {
+  sell("ann")
+  Ledger.is_down = true
+  expect run_on("2028-02-01").size == 1
+
+  Ledger.is_down = false
+  expect run_on("2028-06-10").is_empty()
+  expect movements() == ["2028-06 -2.50"]
+}
+
+test "a clock that goes back charges nothing again" {
+  sell("ann")
+  run_months("2028-02", "2028-03")
+  run_months("2028-02", "2028-03")
+  expect movements() == ["2028-02 -2.50", "2028-03 -2.50"]
+}
+
+test "one card's failure doesn't hold up the others" {
+  sell("ann")
+  sell("bo")
+  (answer, problem): (Ledger.post, Problem) = each(
+    (:timed_out, :timed_out),
+    (:malformed, :bad_answer),
+    (:posted(:charged(4.00)), :bad_answer),
+  )
+  Ledger.post.answer_next(answer)
+  expect run_on("2028-02-01").map(failure => (failure.card_id, failure.problem))
+    == [("ann", problem)]
+  expect Ledger.balances["bo"] == 22.50 and Fees.due_cards(Clock.now()) == ["ann"]
+}
+
+test "a ledger that won't refund is reported, and isn't asked forever" {
+  sell("ann")
+  run_months("2028-02", "2028-02")
+  Fees.report("ann", :purchase, moment("2028-01-31"))
+  Ledger.post.answer_next(:posted(:charged(2.50)))
+  expect run_due().map(failure => failure.problem) == [:bad_answer]
+}
+
+test "a canceled run stops, and leaves the rest due" {
+  sell("ann")
+  sell("bo")
+  Ledger.post.answer_next(:canceled)
+  expect run_on("2028-02-01").map(failure => failure.problem) == [:canceled]
+  expect Fees.due_cards(Clock.now()) == ["ann", "bo"]
+}
+
+test "overlapping runs, reports and lost messages leave each card with the right balance" {
+  for card_id in ["idle", "late"] { sell(card_id) }
+  sell("short", 2.49)
+  sell("exact", 2.50)
+  Clock.set("2028-02-01")
+
+  simulate(
+    () => sim.always(
+      () => Ledger.balances.all((_, balance) => balance >= 0),
+      () => {
+        _ = tasks.all(
+          () => run_due(),
+          () => tasks.map(Fees.due_cards(Clock.now()), card_id => run_card(card_id)),
+          () => {
+            _ = tasks.sleep(1ms * Sim.below(3))
+            Fees.report("late", :purchase, moment("2028-01-31T23:59:59Z"))
+          },
+        )
+      },
+    )
+  )
+
+  expect run_due().is_empty() and Fees.due_cards(Clock.now()).is_empty()
+  expect Ledger.balances
+    == Map.of_pairs([("idle", 22.50), ("late", 25.00), ("short", 2.49), ("exact", 0.00)])
+  expect Ledger.movements.count(moved => moved.card_id == "idle") == 1
 }
