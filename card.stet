@@ -96,13 +96,19 @@ pub fn Card.action_for(self, month: MonthNumber, now: Moment) -> Action {
   :charge
 }
 
-// The first month that was charged although, by a report that came too late, the card had been
-// used.
+// A month that was charged although, by a report that came too late, the card had been used. This
+// looks only at the months that follow an activity, so it doesn't slow down as a card ages.
 fn Card.month_to_refund(self) -> Int? {
+  claim (result is not none) == @owes_refund()
+  claim if result is some(month) {
+    @first_fee_month() <= month < @scheduled_month() and @was_used_in_period(month)
+  }
+
   first = @first_fee_month()
-  for index, outcome in @outcomes {
-    if outcome is :charged(_) and @activity_in_period(first + index) is not none {
-      return first + index
+  for activity in @activities {
+    start = month_of(activity.at) + 1 - first
+    for index in max(start, 0)..min(start + @terms.dormant_months, @outcomes.size) {
+      if @outcomes[index] is :charged(_) { return first + index }
     }
   }
 
