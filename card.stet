@@ -4,7 +4,7 @@
 // January, with a period of 12 months, owes nothing until February 1 of the next year.
 
 import ./months { MonthNumber, month_count, month_number, month_of, year_month }
-import ./posting { Action, Outcome, Request }
+import ./posting { Action, FailedTry, Outcome, Request }
 import ./terms { Activity, Terms }
 
 pub type Card {
@@ -20,6 +20,9 @@ pub type Card {
   // the one that's scheduled. None is skipped, even while the card is in use, so a schedule that's
   // restored from an old copy still hears of every charge that the ledger has made.
   pub readonly outcomes: List<Outcome> = [],
+
+  // The latest failure of the request that's waiting, for support staff to see.
+  pub readonly failed_try: FailedTry? = none,
 }
   claim every outcome in @outcomes { outcome.cost() == 0 or outcome.cost() == @terms.monthly_fee }
   claim @outcomes.is_empty()
@@ -170,10 +173,27 @@ pub fn Card.settle(edit self, month: MonthNumber, outcome: Outcome) {
 
   claim @activities == old @activities
 
+  @failed_try = none
   index = month - @first_fee_month()
   if index == @outcomes.size {
     @outcomes.push(outcome)
   } else if @outcomes[index] is :charged(_) {
     @outcomes[index] = outcome
   }
+}
+
+// A failure is dropped if an overlapping run has settled its month in the meantime.
+pub fn Card.note_failure(edit self, take failure: FailedTry) {
+  if @next_request(failure.at)?.month == failure.month { @failed_try = failure }
+}
+
+// The first month that can still be charged if the card isn't used again. It may be past the end of
+// the calendar.
+pub fn Card.next_chargeable_month(self, now: Moment) -> Int {
+  var month = max(@scheduled_month(), month_of(now))
+  for activity in @activities {
+    month = max(month, month_of(activity.at) + @terms.dormant_months + 1)
+  }
+
+  month
 }

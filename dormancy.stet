@@ -5,8 +5,10 @@ pub module
 
 part schedule
 
+import time { YearMonth }
 import ./card { Card }
-import ./months { is_on_calendar, month_number, month_of }
+import ./explanation
+import ./months { MonthNumber, is_on_calendar, month_number, month_of, year_month }
 import ./posting
 import ./terms
 
@@ -23,6 +25,9 @@ pub type Outcome = posting.Outcome
 pub type Posting = posting.Posting
 pub type Problem = posting.Problem
 pub type FailedTry = posting.FailedTry
+
+pub type Explanation = explanation.Explanation
+pub type Status = explanation.Status
 
 // The issuer's cards, which all of its tasks and cores can share.
 pub locked port Fees = Schedule
@@ -69,7 +74,9 @@ pub fn run_card(card_id: Str) -> FailedTry? fails Refusal uses Clock, Fees, Ledg
       :canceled => :canceled
     }
 
-    return FailedTry { card_id, month: request.month, at: Clock.now(), problem }
+    failure = FailedTry { card_id, month: request.month, at: Clock.now(), problem }
+    Fees.note_failure(failure)
+    return failure
   }
 
   none

@@ -79,6 +79,8 @@ test "an unknown card or an impossible time is refused" {
   expect Fees.report("ann", :reload, impossible) fails :time_out_of_range
   expect Fees.report("bo", :reload, Clock.now()) fails :unknown_card
   expect run_card("bo") fails :unknown_card
+  expect Fees.explain("bo", month("2028-02"), Clock.now()) fails :unknown_card
+  expect Fees.next_charge("bo", Clock.now()) fails :unknown_card
 }
 
 test "a fee that fails is retried, and charged once" {
@@ -194,4 +196,21 @@ test "overlapping runs, reports and lost messages leave each card with the right
   expect Ledger.balances
     == Map.of_pairs([("idle", 22.50), ("late", 25.00), ("short", 2.49), ("exact", 0.00)])
   expect Ledger.movements.count(moved => moved.card_id == "idle") == 1
+  for (card_id, fee_month), outcome in Ledger.outcomes {
+    expect Fees.explain(card_id, fee_month, Clock.now()).status == :settled(outcome)
+  }
+}
+
+test "activity pushes the next charge back" {
+  sell("ann")
+  expect Fees.next_charge("ann", Clock.now()) == month("2028-02")
+  Fees.report("ann", :reload, moment("2027-06-30"))
+  expect Fees.next_charge("ann", Clock.now()) == month("2028-07")
+
+  Clock.set("2028-09-15")
+  expect Fees.next_charge("ann", Clock.now()) == month("2028-09")
+  expect run_due().is_empty() and Fees.next_charge("ann", Clock.now()) == month("2028-10")
+
+  Fees.report("ann", :reload, moment("9999-01-01"))
+  expect Fees.next_charge("ann", Clock.now()) is none
 }

@@ -74,3 +74,18 @@ pub fn Request.allows(self, outcome: Outcome) -> Bool {
 pub type Problem = ledger_failed(Text) | timed_out | canceled | bad_answer
 
 pub data FailedTry { card_id: Text, month: YearMonth, at: Moment, problem: Problem }
+
+// This leaves out the id, since a gift card's number is as good as its money and this may be
+// logged.
+FailedTry is Shown {
+  fn text(self) -> Text {
+    why: Text = match @problem {
+      :ledger_failed(reason) => reason
+      :timed_out => "the ledger did not answer in time"
+      :canceled => "the run was canceled"
+      :bad_answer => "the ledger's answer did not fit the request"
+    }
+
+    "{@month} fee, tried at {@at}: {why}"
+  }
+}

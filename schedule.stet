@@ -54,6 +54,20 @@ pub fn Schedule.report(edit self, card_id: Str, kind: ActivityKind, at: Moment) 
   card.report(Activity { kind, at })
 }
 
+// Says why a card's fee for a month was or wasn't charged. Asking doesn't count as activity.
+pub fn Schedule.explain(self, card_id: Str, month: YearMonth, now: Moment) -> Explanation
+    fails Refusal {
+  card = @cards.get(card_id) else fail :unknown_card
+  explanation.explain(card, month, now)
+}
+
+// The month of the card's next charge, if it stays unused and its balance covers the fee. Returns
+// none if that would be after the year 9999.
+pub fn Schedule.next_charge(self, card_id: Str, now: Moment) -> YearMonth? fails Refusal {
+  card = @cards.get(card_id) else fail :unknown_card
+  year_month(try MonthNumber.of(card.next_chargeable_month(now)))
+}
+
 // The ids of the cards that have a fee or a refund to settle. This looks at every card.
 pub fn Schedule.due_cards(self, now: Moment) -> List<Text> {
   var due = List<Text>()
@@ -76,4 +90,9 @@ internal fn Schedule.next_request(self, card_id: Str, now: Moment) -> Request? f
 internal fn Schedule.settle(edit self, request: Request, outcome: Outcome) {
   edit card = @cards.get(request.card_id) else panic("a card is never dropped")
   card.settle(month_number(request.month), outcome)
+}
+
+internal fn Schedule.note_failure(edit self, failure: FailedTry) {
+  edit card = @cards.get(failure.card_id) else panic("a card is never dropped")
+  card.note_failure(failure)
 }

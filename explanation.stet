@@ -1,0 +1,112 @@
+// Tells support staff why a month's fee was or wasn't charged.
+
+import time { YearMonth }
+import ./card { Card }
+import ./months { month_number, month_of }
+import ./posting { Action, FailedTry, Outcome }
+import ./terms { Activity, Terms }
+
+pub type Status =
+  | too_early  // The month begins before the first dormant period after the sale has ended.
+  | not_due(Action)  // The month hasn't begun. The action is what the activity so far calls for.
+  | unconfirmed(Action, FailedTry?)  // The ledger hasn't answered, so it may have charged the fee.
+  | refund_owed(Activity, FailedTry?)  // The fee was charged before this activity was reported.
+  | settled(Outcome)
+
+// It prints as a sentence or two that support staff can read out.
+pub data Explanation {
+  month: YearMonth,
+  terms: Terms,
+  sold_at: Moment,
+  last_activity: Activity?,  // This is the latest before the month began.
+  status: Status,
+}
+
+pub fn explain(card: Card, month: YearMonth, now: Moment) -> Explanation {
+  claim result.month == month and result.terms == card.terms and result.sold_at == card.sold_at
+  claim result.status == status(card, month, now)
+
+  Explanation {
+    month,
+    terms: card.terms,
+    sold_at: card.sold_at,
+    last_activity: card.latest_activity(0, month_number(month)),
+    status: status(card, month, now),
+  }
+}
+
+fn status(card: Card, month: YearMonth, now: Moment) -> Status {
+  // Only what the ledger has confirmed is called settled.
+  claim if result is :settled(outcome) { card.outcome(month_number(month)) == outcome }
+  claim (result is :too_early) == (month_number(month) < card.first_fee_month())
+
+  number = month_number(month)
+  if number < card.first_fee_month() { return :too_early }
+
+  outcome = card.outcome(number) else {
+    if number <= month_of(now) {
+      return :unconfirmed(card.action_for(number, now), card.failed_try)
+    }
+
+    return :not_due(card.action_for(number, month.first_day().start_of_day()))
+  }
+
+  if outcome is :charged(_) and card.activity_in_period(number) is some(activity) {
+    return :refund_owed(activity, card.failed_try)
+  }
+
+  :settled(outcome)
+}
+
+Explanation is Shown {
+  fn text(self) -> Text {
+    fee = "The {@terms.monthly_fee} fee for {@month}"
+    match @status {
+      :too_early => "There is no fee for {@month}. {@period()} had not passed since {@sale()}."
+      :not_due(action) => "{fee} is not due until {@month.first_day()}. {@plan(action)}"
+      :unconfirmed(action, failure) =>
+        "{fee} came due, but the ledger has not confirmed whether it was charged. {@plan(action)}"
+          + retry_note(failure)
+      :refund_owed(activity, failure) =>
+        "{fee} was charged, and is being refunded because of {activity}, which was reported late."
+          + retry_note(failure)
+      :settled(outcome) => "{fee} {@verdict(outcome)}"
+    }
+  }
+}
+
+fn Explanation.verdict(self, outcome: Outcome) -> Text {
+  match outcome {
+    :charged(_) => {
+      last_use = if @last_activity is some(activity) and activity.at >= @sold_at {
+        "{activity}"
+      } else {
+        @sale()
+      }
+
+      "was charged. {@period()} had passed with no activity since {last_use}."
+    }
+    :low_balance(balance) => "was not charged, because the balance of {balance} did not cover it."
+    :waived(activity) => "was not charged, because of {activity}, within the dormant period."
+    :refunded(_, activity) => "was charged and then refunded, because of {activity}."
+    :canceled(activity) => "was not charged, because of {activity}, before it was collected."
+    :expired => "was not charged, because it was not collected before the month ended."
+  }
+}
+
+fn Explanation.plan(self, action: Action) -> Text {
+  match action {
+    :charge => "It is to be charged if the card stays unused and the balance covers it."
+    :waive(activity) => "It is to be waived, because of {activity}."
+    :cancel(activity) => "It will not be collected now, because of {activity}."
+    :expire => "It will not be collected now, because {@month} has ended."
+  }
+}
+
+fn Explanation.period(self) -> Text { "The {@terms.dormant_months}-month dormant period" }
+
+fn Explanation.sale(self) -> Text { "the card's sale on {time.date(@sold_at)}" }
+
+fn retry_note(failure: FailedTry?) -> Text {
+  if failure is some(last) { " The last try failed, and will be repeated ({last})." } else { "" }
+}

@@ -1,0 +1,92 @@
+import ./dormancy { Fees, Ledger, moment, month, run_due }
+
+with dormancy
+
+fn sell(balance: terms.Money = 25.00) {
+  Fees.issue("ann", Terms { monthly_fee: 2.50 }, moment("2027-01-15"))
+  Ledger.balances["ann"] = balance
+}
+
+fn run_on(date: Str) {
+  Clock.set(date)
+  _ = run_due()
+}
+
+fn why(fee_month: Str) -> Text { "{Fees.explain("ann", month(fee_month), Clock.now())}" }
+
+test "a month in the first year has no fee" {
+  sell()
+  expect why("2028-01")
+    == "There is no fee for 2028-01. The 12-month dormant period had not passed since the card's "
+      + "sale on 2027-01-15."
+}
+
+test "a fee that isn't due says what is expected" {
+  sell()
+  expect why("2028-02")
+    == "The 2.50 fee for 2028-02 is not due until 2028-02-01. It is to be charged if the card "
+      + "stays unused and the balance covers it."
+
+  Fees.report("ann", :reload, moment("2027-05-05"))
+  expect why("2028-02").ends_with("It is to be waived, because of a reload on 2027-05-05.")
+}
+
+test "a charge names the card's last use before it" {
+  sell()
+  run_on("2028-02-01")
+  Fees.report("ann", :purchase, moment("2028-02-10"))
+  run_on("2029-03-01")
+
+  expect why("2028-02")
+    == "The 2.50 fee for 2028-02 was charged. The 12-month dormant period had passed with no "
+      + "activity since the card's sale on 2027-01-15."
+  expect why("2028-03")
+    == "The 2.50 fee for 2028-03 was not charged, because of a purchase on 2028-02-10, within the "
+      + "dormant period."
+  expect why("2029-03").ends_with("had passed with no activity since a purchase on 2028-02-10.")
+}
+
+test "a missed month and a low balance are explained" {
+  sell(1.00)
+  Clock.set("2028-03-01")
+  expect why("2028-02").ends_with("It will not be collected now, because 2028-02 has ended.")
+
+  run_on("2028-03-01")
+  expect why("2028-02")
+    .ends_with("not charged, because it was not collected before the month ended.")
+  expect why("2028-03").ends_with("not charged, because the balance of 1.00 did not cover it.")
+}
+
+test "a fee whose reply was lost is unconfirmed until the ledger says what happened" {
+  sell()
+  Ledger.fail_next(:lost_reply)
+  run_on("2028-02-01")
+  Fees.report("ann", :balance_check, moment("2028-02-02"))
+  expect why("2028-02")
+    == "The 2.50 fee for 2028-02 came due, but the ledger has not confirmed whether it was "
+      + "charged. It will not be collected now, because of a balance check on 2028-02-02. The last "
+      + "try failed, and will be repeated (2028-02 fee, tried at 2028-02-01T00:00:00.000Z: the "
+      + "connection was lost)."
+
+  run_on("2028-02-03")
+  expect why("2028-02").starts_with("The 2.50 fee for 2028-02 was charged.")
+}
+
+test "a fee that activity overtook is explained" {
+  sell()
+  Fees.report("ann", :balance_check, moment("2028-02-01T00:00:05Z"))
+  run_on("2028-02-01T00:01:00Z")
+  expect why("2028-02")
+    .ends_with("not charged, because of a balance check on 2028-02-01, before it was collected.")
+}
+
+test "a refund is explained before and after it's made" {
+  sell()
+  run_on("2028-02-01")
+  Fees.report("ann", :purchase, moment("2028-01-31"))
+  expect why("2028-02")
+    .ends_with("is being refunded because of a purchase on 2028-01-31, which was reported late.")
+
+  run_on("2028-02-02")
+  expect why("2028-02").ends_with("charged and then refunded, because of a purchase on 2028-01-31.")
+}
