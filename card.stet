@@ -3,6 +3,7 @@
 // A month's fee comes due as that month begins. So a card that's sold or used at any time in
 // January, with a period of 12 months, owes nothing until February 1 of the next year.
 
+import json { Json }
 import ./months { MonthNumber, month_count, month_number, month_of, year_month }
 import ./posting { Action, FailedTry, Outcome, Request }
 import ./terms { Activity, Terms }
@@ -14,15 +15,15 @@ pub type Card {
 
   // The latest activity of each month that had any. No rule needs the others, and leaving them out
   // keeps a busy card small.
-  pub readonly activities: List<Activity> = [],
+  pub readonly activities: List<Activity>,
 
   // What the ledger has confirmed, for each month in turn from the first fee's. The next month is
   // the one that's scheduled. None is skipped, even while the card is in use, so a schedule that's
   // restored from an old copy still hears of every charge that the ledger has made.
-  pub readonly outcomes: List<Outcome> = [],
+  pub readonly outcomes: List<Outcome>,
 
   // The latest failure of the request that's waiting, for support staff to see.
-  pub readonly failed_try: FailedTry? = none,
+  pub readonly failed_try: FailedTry?,
 }
   claim every outcome in @outcomes { outcome.cost() == 0 or outcome.cost() == @terms.monthly_fee }
   claim @outcomes.is_empty()
@@ -31,7 +32,12 @@ pub type Card {
     @id == old @id and @terms == old @terms and @sold_at == old @sold_at
   }
 
-pub fn Card.new(id: Str, terms: Terms, sold_at: Moment) -> Card { Card { id, terms, sold_at } }
+// The lists have no defaults, so that a damaged copy can't be read as a card that was never used.
+pub Card is Json
+
+pub fn Card.new(id: Str, terms: Terms, sold_at: Moment) -> Card {
+  Card { id, terms, sold_at, activities: [], outcomes: [], failed_try: none }
+}
 
 // Reports may come late, out of order or more than once.
 pub fn Card.report(edit self, activity: Activity) {

@@ -5,6 +5,7 @@ pub module
 
 part schedule
 
+import json { Json }
 import time { YearMonth }
 import ./card { Card }
 import ./explanation

@@ -1,3 +1,4 @@
+import json
 import sim
 import tasks
 
@@ -213,4 +214,53 @@ test "activity pushes the next charge back" {
 
   Fees.report("ann", :reload, moment("9999-01-01"))
   expect Fees.next_charge("ann", Clock.now()) is none
+}
+
+test "a restored schedule goes on where it left off" {
+  sold_at = moment("2027-01-15T09:30:00.123456Z")
+  Fees.issue("ann", standard, sold_at)
+  Ledger.balances["ann"] = 25.00
+  run_months("2028-02", "2028-03")
+  Fees.report("ann", :purchase, moment("2028-02-20"))
+  Ledger.fail_next(:refused)
+  expect run_due().size == 1
+
+  saved = Fees.save()
+  with Fees = Schedule.restore(saved) {
+    expect Fees.save() == saved and Fees.issue("ann", standard, sold_at) succeeds
+    run_months("2028-04", "2029-03")
+  }
+
+  expect movements() == ["2028-02 -2.50", "2028-03 -2.50", "2028-03 2.50", "2029-03 -2.50"]
+}
+
+test "a schedule from an old copy learns of later fees, and repeats or refunds none" {
+  sell("ann")
+  saved = Fees.save()
+  run_months("2028-02", "2028-04")
+
+  with Fees = Schedule.restore(saved) {
+    expect run_due().is_empty()
+    expect Fees.explain("ann", month("2028-03"), Clock.now()).status == :settled(:charged(2.50))
+  }
+
+  expect movements() == ["2028-02 -2.50", "2028-03 -2.50", "2028-04 -2.50"]
+}
+
+test "a copy that's cut off or contradicts itself is refused" {
+  sell("ann")
+  run_months("2028-02", "2028-02")
+  saved = Fees.save()
+  damaged: Text = each(
+    saved[..saved.size - 1],
+    "\{}",
+    saved.replace(`"monthly_fee":2.50`, `"monthly_fee":4.00`),
+    saved.replace(`"id":"ann"`, `"id":"bo"`),
+    saved.replace(`"activities":[],`, ""),
+  )
+  expect Schedule.restore(damaged) fails json.Error { .. }
+}
+
+test "a ledger can store an outcome as JSON" (outcome: Outcome) {
+  expect json.decode<Outcome>(json.encode(outcome)) == outcome
 }

@@ -4,6 +4,7 @@
 // request whose reply was lost took effect. So it keeps one Outcome for each card and month, and
 // calls `Request.apply` inside its own transaction to learn what to write.
 
+import json { Json }
 import time { YearMonth }
 import ./terms { Activity, Fee, Money }
 
@@ -26,6 +27,9 @@ pub type Outcome =
   | refunded(Fee, Activity)
   | canceled(Activity)
   | expired
+
+// A ledger can store an outcome as JSON.
+pub Outcome is Json { is_saved = true }
 
 // What the ledger has to write, in one transaction. The change is added to the card's balance.
 pub data Posting { outcome: Outcome, balance_change: Money = 0 }
@@ -74,6 +78,7 @@ pub fn Request.allows(self, outcome: Outcome) -> Bool {
 pub type Problem = ledger_failed(Text) | timed_out | canceled | bad_answer
 
 pub data FailedTry { card_id: Text, month: YearMonth, at: Moment, problem: Problem }
+pub FailedTry is Json
 
 // This leaves out the id, since a gift card's number is as good as its money and this may be
 // logged.

@@ -3,13 +3,15 @@
 
 part of dormancy
 
-pub port type Schedule { cards: Map<Text, Card> = Map() }
+pub port type Schedule { cards: Map<Text, Card> }
   claim every id, card in @cards { card.id == id }
 
   // A card is never dropped, and its terms never change.
   claim every method {
     every id, card in old @cards { @cards.has(id) and @cards[id].terms == card.terms }
   }
+
+Schedule is Json { is_saved = true }
 
 pub type Refusal = unknown_card | already_issued | time_out_of_range
 
@@ -23,7 +25,14 @@ Refusal is Shown {
   }
 }
 
-pub fn Schedule.new() -> Schedule { Schedule {} }
+pub fn Schedule.new() -> Schedule { Schedule { cards: Map() } }
+
+// Reads what `save` wrote. Repeat any sales and reports since then before the next run, which finds
+// out from the ledger about the fees since then.
+pub fn Schedule.restore(saved: Str) -> Schedule fails json.Error { json.decode<Schedule>(saved) }
+
+// The whole schedule, as JSON.
+pub fn Schedule.save(self) -> Text { json.encode(self) }
 
 // Adds a card with the terms that were printed on it. Repeating the same call changes nothing.
 pub fn Schedule.issue(edit self, card_id: Str, terms: Terms, sold_at: Moment) fails Refusal {

@@ -1,5 +1,6 @@
 // What the issuer tells the package: a card's terms, and how the card is used.
 
+import json { Json }
 import time
 import ./months { month_count }
 
@@ -17,6 +18,7 @@ pub table ActivityKind | description: Str {
 }
 
 pub data Activity { kind: ActivityKind, at: Moment }
+pub Activity is Json
 
 Activity is Shown {
   fn text(self) -> Text { "a {@kind.description} on {time.date(@at)}" }
