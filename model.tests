@@ -1,0 +1,154 @@
+// Plays generated histories of one card against the package, through its public names alone.
+
+import time { Date, YearMonth }
+import ./dormancy { ActivityKind, Fault, Fees, Ledger, Money, Schedule, Status, Terms, run_due }
+
+with dormancy
+
+const fee: Money = 2.50
+
+type Days = Int where 0 <= it <= 100
+type Period = Int where 1 <= it <= 13
+type Event = nothing | use(ActivityKind) | late_check(Days) | save | restore | deliver_held
+
+// Time passes, something happens, and then the fees are run, perhaps with a fault.
+data Step { wait: Days, event: Event, fault: Fault? }
+type Steps = List<Step> where it.size <= 30
+
+// The rules as NOTES.md words them, by dates, with no schedule and no ledger.
+type Model {
+  period: Period,
+  sold_on: Date,
+  balance: Money,
+  used_on: List<Date> = [],
+  tried: Set<YearMonth> = Set(),
+  charged: List<YearMonth> = [],
+}
+
+fn Model.period_start(self, month: YearMonth) -> Date {
+  month.first_day().plus_months(-@period) else panic("these dates are recent")
+}
+
+fn Model.was_used_before(self, month: YearMonth) -> Bool {
+  @used_on.any(date => @period_start(month) <= date < month.first_day())
+}
+
+fn Model.run(edit self, month: YearMonth) {
+  kept = @charged.filter(earlier => not @was_used_before(earlier))
+  @balance += fee * (@charged.size - kept.size)
+  @charged = kept
+
+  is_dormant = (@used_on + [@sold_on]).all(date => date < @period_start(month))
+  if @tried.add(month) and is_dormant and @balance >= fee {
+    @balance -= fee
+    @charged.push(month)
+  }
+}
+
+// The issuer's system, which keeps its reports so that it can repeat them after a restore.
+type Issuer {
+  model: Model,
+  schedule: Text,
+  backup: Text,
+  reports: List<(ActivityKind, Moment)> = [],
+}
+
+// Sells the card, and waits until its first fee is near.
+fn Issuer.new(period: Period) -> Issuer {
+  Clock.set("2027-01-31T23:59:59Z")
+  Fees.issue("ann", Terms { monthly_fee: 2.50, dormant_months: period }, Clock.now())
+  Ledger.balances["ann"] = 6.00
+  model = Model { period, sold_on: time.date(Clock.now()), balance: 6.00 }
+
+  Clock.advance(period * 30 * 24h)
+  Issuer { model, schedule: Fees.save(), backup: Fees.save() }
+}
+
+fn Issuer.report(edit self, kind: ActivityKind, at: Moment) {
+  Fees.report("ann", kind, at)
+  @reports.push((kind, at))
+  @model.used_on.push(time.date(at))
+}
+
+fn Issuer.use(edit self, kind: ActivityKind) {
+  change: Money = match kind {
+    :purchase => -min(Ledger.balances["ann"], 1.00)
+    :reload => 5.00
+    :balance_check => 0
+  }
+
+  Ledger.balances["ann"] += change
+  @model.balance += change
+  @report(kind, Clock.now())
+}
+
+// Takes a step, with the schedule that the last one left or else with the backup.
+fn Issuer.take_step(edit self, step: Step) {
+  Clock.advance(step.wait * 24h)
+  with Fees = Schedule.restore(if step.event is :restore { @backup } else { @schedule }) {
+    match step.event {
+      :nothing => {}
+      :use(kind) => @use(kind)
+      :late_check(days) => @report(:balance_check, Clock.now() - days * 24h)
+      :save => @backup = Fees.save()
+      :restore => for (kind, at) in @reports { Fees.report("ann", kind, at) }
+      :deliver_held => Ledger.deliver_held()
+    }
+
+    if step.fault is some(fault) and not Fees.due_cards(Clock.now()).is_empty() {
+      Ledger.fail_next(fault)
+      expect run_due().size == 1
+    } else {
+      expect run_due().is_empty()
+    }
+
+    @schedule = Fees.save()
+  }
+}
+
+fn Issuer.status(self, month: YearMonth) -> Status {
+  Schedule.restore(@schedule).explain("ann", month, Clock.now()).status
+}
+
+fn this_month() -> YearMonth { time.date(Clock.now()).year_month() }
+
+fn cost(month: YearMonth) -> Money {
+  -Ledger.movements.filter(moved => moved.month == month).sum(moved => moved.amount)
+}
+
+test "with a working ledger, the fees are exactly the model's" (period: Period, steps: Steps) {
+  var issuer = Issuer.new(period)
+  for step in steps {
+    issuer.take_step(Step { ..step, fault: none })
+    issuer.model.run(this_month())
+
+    expect Ledger.balances["ann"] == issuer.model.balance
+    for month in issuer.model.charged { expect cost(month) == fee }
+  }
+}
+
+test "whatever fails, the holder isn't harmed and support is told the truth" (
+  period: Period,
+  steps: Steps,
+) {
+  var issuer = Issuer.new(period)
+  for step in steps {
+    issuer.take_step(step)
+    expect Ledger.balances["ann"] >= 0
+  }
+
+  issuer.take_step(Step { wait: 0, event: :nothing, fault: none })
+  Ledger.deliver_held()
+
+  for month in issuer.model.sold_on.year_month().through(this_month()) {
+    charges = Ledger.movements.filter(moved => moved.month == month and moved.amount < 0)
+    expect charges.size <= 1 and charges.all(charge => charge.amount == -fee)
+    if issuer.model.was_used_before(month) { expect cost(month) == 0 }
+
+    if issuer.model.sold_on >= issuer.model.period_start(month) {
+      expect charges.is_empty() and issuer.status(month) == :too_early
+    } else {
+      expect issuer.status(month) is :settled(outcome) and outcome.cost() == cost(month)
+    }
+  }
+}
