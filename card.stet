@@ -110,7 +110,9 @@ pub fn Card.action_for(self, month: MonthNumber, now: Moment) -> Action {
 fn Card.month_to_refund(self) -> Int? {
   claim (result is not none) == @owes_refund()
   claim if result is some(month) {
-    @first_fee_month() <= month < @scheduled_month() and @was_used_in_period(month)
+    @first_fee_month() <= month < @scheduled_month()
+      and @was_used_in_period(month)
+      and @outcomes[month - @first_fee_month()] is :charged(_)
   }
 
   first = @first_fee_month()
@@ -131,6 +133,17 @@ pub fn Card.next_request(self, now: Moment) -> Request? {
   // The only fee that's charged is the current month's, and only if it's not yet settled.
   claim if result is some(request) and request.action is :charge {
     month_number(request.month) == month_of(now) and month_of(now) == @scheduled_month()
+  }
+
+  // A fee that's sent after activity in its period is always a waiver.
+  claim if result is some(request) and @was_used_in_period(month_number(request.month)) {
+    request.action is :waive(_)
+  }
+
+  claim if @owes_refund() {
+    result is some(request)
+      and request.action is :waive(_)
+      and @outcome(month_number(request.month)) is some(:charged(_))
   }
 
   // There's work to do until every fee that's due is settled, and every wrong one refunded.

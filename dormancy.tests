@@ -264,3 +264,15 @@ test "a copy that's cut off or contradicts itself is refused" {
 test "a ledger can store an outcome as JSON" (outcome: Outcome) {
   expect json.decode<Outcome>(json.encode(outcome)) == outcome
 }
+
+test "refusals and failed tries can be printed" {
+  expect "{Refusal.unknown_card}" == "no card has been issued with that id"
+
+  (problem, words): (Problem, Str) = each(
+    (:timed_out, "the ledger did not answer in time"),
+    (:canceled, "the run was canceled"),
+    (:bad_answer, "the ledger's answer did not fit the request"),
+  )
+  failure = FailedTry { card_id: "ann", month: month("2028-02"), at: moment("2028-02-01"), problem }
+  expect "{failure}" == "2028-02 fee, tried at 2028-02-01T00:00:00.000Z: {words}"
+}

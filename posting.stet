@@ -52,6 +52,10 @@ pub fn Request.apply(self, balance: Money, earlier: Outcome?) -> Posting {
   claim if @action is :waive(_) { result.outcome.cost() == 0 }
   claim if earlier is some(outcome) and @action is not :waive(_) { result.outcome == outcome }
 
+  claim if earlier is none or earlier?.cost() == 0 or earlier?.cost() == @fee {
+    @allows(result.outcome)
+  }
+
   if earlier is some(outcome) {
     if outcome is :charged(fee) and @action is :waive(activity) {
       return Posting { outcome: :refunded(fee, activity), balance_change: fee }

@@ -16,12 +16,24 @@ pub fn total_change(fee: Fee, deliveries: [Delivery]) -> Money {
 
   claim result == 0 or result == -fee
   claim if deliveries.any(delivery => delivery.request.action is :waive(_)) { result == 0 }
+  claim if deliveries.first() is some(first)
+      and first.request.action is :charge
+      and fee <= first.balance {
+    result == -fee or deliveries.any(delivery => delivery.request.action is :waive(_))
+  }
 
   var outcome: Outcome? = none, total: Money = 0
   for index, delivery in deliveries {
     invariant total == -(outcome?.cost() else 0) and (total == 0 or total == -fee)
     invariant if deliveries[..index].any(done => done.request.action is :waive(_)) {
       outcome is not none and total == 0
+    }
+
+    invariant (outcome is none) == (index == 0)
+    invariant if index > 0
+        and deliveries[0].request.action is :charge
+        and fee <= deliveries[0].balance {
+      total == -fee or deliveries[..index].any(done => done.request.action is :waive(_))
     }
 
     posting = delivery.request.apply(delivery.balance, outcome)

@@ -6,9 +6,18 @@ part of dormancy
 pub port type Schedule { cards: Map<Text, Card> }
   claim every id, card in @cards { card.id == id }
 
-  // A card is never dropped, and its terms never change.
+  // A card is never dropped, its sale and terms never change, and its activity isn't forgotten.
   claim every method {
-    every id, card in old @cards { @cards.has(id) and @cards[id].terms == card.terms }
+    every id, card in old @cards {
+      @cards.get(id) is some(later) and later.terms == card.terms and later.sold_at == card.sold_at
+    }
+  }
+  claim every method {
+    every id, card in old @cards {
+      every month: Int {
+        if card.was_used_in(month) { @cards[id].was_used_in(month) }
+      }
+    }
   }
 
 Schedule is Json { is_saved = true }
@@ -79,6 +88,8 @@ pub fn Schedule.next_charge(self, card_id: Str, now: Moment) -> YearMonth? fails
 
 // The ids of the cards that have a fee or a refund to settle. This looks at every card.
 pub fn Schedule.due_cards(self, now: Moment) -> List<Text> {
+  claim every id, card in @cards { result.has(id) == (card.next_request(now) is not none) }
+
   var due = List<Text>()
   for id, card in @cards {
     if card.next_request(now) is not none { due.push(id) }
