@@ -14,3 +14,14 @@
 4. I'm charged at most once for any month, however often the fee is retried.
 5. A charge is exactly the amount that was printed when my card was sold, and never a later rate.
 6. Support never tells me that a fee wasn't taken when it was.
+
+## Other rules
+- Amounts have two decimal places and no currency. A fee is more than zero, and a dormant period is at least one whole month.
+- Issuing a card again with the same terms and time changes nothing. With different ones, it's refused.
+- A report for a card that hasn't been issued is refused, and so is a time outside the years 0 to 9999.
+- Activity that's dated in the future is accepted, so that a till with a fast clock can't lose it. Nothing is charged until a whole period after that date.
+- From a card's first fee month on, the ledger gets a request for every month, even one that charges nothing.
+- A month that the balance didn't cover isn't tried again, and the next month is tried as usual.
+- A card's refunds and older months are settled before its current fee, so a failure there holds that fee up. Other cards go on.
+- A charge stands if it was the right one when it came due, even if a delay meant that the ledger took it after the month had ended.
+- The ledger has 30 seconds to answer a request.
