@@ -5,7 +5,7 @@
 2. **On which day is a fee due?** The spec doesn't say. Here it's 00:00 UTC on the 1st of each calendar month that begins after the dormant period has ended. The first fee can be up to a month later than the anniversary, and is never earlier.
 3. **Is a month that was missed charged later?** No. If the ledger or the scheduler is down until a month has ended, the issuer loses that fee, so that fees never pile up on a holder.
 4. **What if activity is reported after the fee that it should have stopped?** The fee is refunded, so the month comes to nothing.
-5. **What if the card is used after a fee came due, but before the ledger took it?** The fee is dropped, since the card is no longer dormant. If the ledger had already taken it, it stands.
+5. **What if the card is used after a fee came due, but before the ledger took it?** The next run cancels the fee, since the card is no longer dormant. If a charge that was sent before the report reaches the ledger first, it stands, because the card was dormant when the fee came due.
 
 ## Rules that must always hold
 1. If I made a purchase, a reload or a balance check in the dormant period before a fee came due, that fee costs me nothing.
