@@ -175,11 +175,18 @@ pub spec fn Card.owes_refund(self) -> Bool {
   }
 }
 
-// Records the ledger's answer for a month. When runs overlap, answers can be repeated or arrive out
-// of order, so the only one that replaces another is a refund.
+// Whether an answer fits what the ledger has said about the month before. When runs overlap,
+// answers can be repeated or arrive out of order, so a charge may follow its own refund.
+pub fn Card.agrees_with(self, month: MonthNumber, answer: Outcome) -> Bool {
+  known = @outcome(month) else return true
+  known.can_become(answer) or answer.can_become(known)
+}
+
+// Records the ledger's answer for a month. The only one that replaces another is a refund.
 pub fn Card.settle(edit self, month: MonthNumber, outcome: Outcome) {
   require @first_fee_month() <= month <= @scheduled_month()
   require outcome.cost() == 0 or outcome.cost() == @terms.monthly_fee
+  require @agrees_with(month, outcome)
 
   claim @outcome(month) == match (old self).outcome(month) {
     some(earlier) => if earlier.cost() > 0 { outcome } else { earlier }

@@ -94,6 +94,25 @@ test "a slow answer doesn't undo a refund" {
   expect card.outcomes == [refund]
 }
 
+test "a second answer for a month has to be the same, or a charge and its refund" {
+  used = purchase("2028-01-31")
+  answers: List<Outcome> = [
+    :charged(2.50),
+    :refunded(2.50, used),
+    :low_balance(1.00),
+    :waived(used),
+    :canceled(used),
+    :expired,
+  ]
+  first = each(0..answers.size)
+  second = each(0..answers.size)
+
+  var card = sold_on("2027-01-15")
+  card.settle(number("2028-02"), answers[first])
+  expect card.agrees_with(number("2028-02"), answers[second])
+    == (first == second or (first <= 1 and second <= 1))
+}
+
 test "a period that runs past the end of the calendar never has a fee" {
   expect sold_on("9999-01-01").next_step("9999-12-31") is none
 }

@@ -65,11 +65,11 @@ pub fn run_card(card_id: Str) -> FailedTry? fails Refusal uses Clock, Fees, Ledg
 
   while Fees.next_request(card_id, Clock.now()) is some(request) {
     problem: Problem = match Ledger.post(request) {
-      :posted(outcome) if request.allows(outcome) => {
-        Fees.settle(request, outcome)
-        continue
+      :posted(outcome) => {
+        if Fees.settle(request, outcome) { continue }
+        :bad_answer
       }
-      :posted(_) | :malformed => :bad_answer
+      :malformed => :bad_answer
       :failed(reason) => :ledger_failed(reason)
       :timed_out | :cut_short(_) => :timed_out
       :canceled => :canceled

@@ -148,6 +148,8 @@ test "one card's failure doesn't hold up the others" {
     (:timed_out, :timed_out),
     (:malformed, :bad_answer),
     (:posted(:charged(4.00)), :bad_answer),
+    (:posted(:refunded(4.00, Activity { kind: :reload, at: Clock.now() })), :bad_answer),
+    (:posted(:low_balance(2.50)), :bad_answer),
   )
   Ledger.post.answer_next(answer)
   expect run_on("2028-02-01").map(failure => (failure.card_id, failure.problem))
@@ -155,12 +157,28 @@ test "one card's failure doesn't hold up the others" {
   expect Ledger.balances["bo"] == 22.50 and Fees.due_cards(Clock.now()) == ["ann"]
 }
 
-test "a ledger that won't refund is reported, and isn't asked forever" {
+test "a refund that the ledger didn't make is reported, and stays owed" {
   sell("ann")
   run_months("2028-02", "2028-02")
-  Fees.report("ann", :purchase, moment("2028-01-31"))
-  Ledger.post.answer_next(:posted(:charged(2.50)))
-  expect run_due().map(failure => failure.problem) == [:bad_answer]
+  purchase = Activity { kind: :purchase, at: moment("2028-01-31") }
+  Fees.report("ann", purchase.kind, purchase.at)
+
+  answer: Outcome = each(
+    :charged(2.50),
+    :waived(purchase),
+    :canceled(purchase),
+    :expired,
+    :low_balance(1.00),
+    :refunded(2.49, purchase),
+    :refunded(4.00, purchase),
+  )
+  Ledger.post.answer_next(:posted(answer))
+  [failure] = run_due() else panic("one try fails")
+  expect failure.problem == :bad_answer and Ledger.balances["ann"] == 22.50
+  expect Fees.explain("ann", month("2028-02"), Clock.now()).status
+    == :refund_owed(purchase, failure)
+
+  expect run_due().is_empty() and Ledger.balances["ann"] == 25.00
 }
 
 test "a canceled run stops, and leaves the rest due" {

@@ -39,6 +39,11 @@ pub fn Outcome.cost(self) -> Money {
   if self is :charged(fee) { fee } else { 0 }
 }
 
+// Whether a ledger that holds this outcome for a month could hold the other one later.
+internal fn Outcome.can_become(self, later: Outcome) -> Bool {
+  later == self or (self is :charged(fee) and later is :refunded(refund, _) and refund == fee)
+}
+
 // Decides the request, given the card's balance and the outcome that the ledger already has for
 // this card and month.
 pub fn Request.apply(self, balance: Money, earlier: Outcome?) -> Posting {
@@ -52,8 +57,14 @@ pub fn Request.apply(self, balance: Money, earlier: Outcome?) -> Posting {
   claim if @action is :waive(_) { result.outcome.cost() == 0 }
   claim if earlier is some(outcome) and @action is not :waive(_) { result.outcome == outcome }
 
-  claim if earlier is none or earlier?.cost() == 0 or earlier?.cost() == @fee {
-    @allows(result.outcome)
+  // Its answer is never taken for a bad one. The earlier outcome came from a request for the same
+  // fee, and a request to charge it allows every outcome that any of those does.
+  claim if earlier is some(outcome) { outcome.can_become(result.outcome) }
+  claim match earlier {
+    some(outcome) => if Request { ..self, action: :charge }.allows(outcome) {
+      @allows(result.outcome)
+    }
+    none => @allows(result.outcome)
   }
 
   if earlier is some(outcome) {
@@ -73,9 +84,15 @@ pub fn Request.apply(self, balance: Money, earlier: Outcome?) -> Posting {
   }
 }
 
-// Whether a ledger that follows `apply` could give this answer. Any other mustn't be believed.
+// Whether a ledger that follows `apply` could give this answer. Any other mustn't be believed. An
+// answer that passes may still contradict an earlier one, which only the schedule can tell.
 pub fn Request.allows(self, outcome: Outcome) -> Bool {
-  if outcome is :charged(fee) { fee == @fee and @action is not :waive(_) } else { true }
+  match outcome {
+    :charged(fee) => fee == @fee and @action is not :waive(_)
+    :refunded(fee, _) => fee == @fee
+    :low_balance(balance) => balance < @fee
+    :waived(_) | :canceled(_) | :expired => true
+  }
 }
 
 // Why a request has to be sent again. In every case, it may or may not have taken effect.

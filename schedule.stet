@@ -106,10 +106,14 @@ internal fn Schedule.next_request(self, card_id: Str, now: Moment) -> Request? f
   card.next_request(now)
 }
 
-// The request has to be one from `next_request`, and the outcome one that it allows.
-internal fn Schedule.settle(edit self, request: Request, outcome: Outcome) {
+// Records the ledger's answer to a request from `next_request`. Returns false, and changes nothing,
+// if a ledger that follows `Request.apply` couldn't have given it.
+internal fn Schedule.settle(edit self, request: Request, answer: Outcome) -> Bool {
   edit card = @cards.get(request.card_id) else panic("a card is never dropped")
-  card.settle(month_number(request.month), outcome)
+  month = month_number(request.month)
+  if not request.allows(answer) or not card.agrees_with(month, answer) { return false }
+  card.settle(month, answer)
+  true
 }
 
 internal fn Schedule.note_failure(edit self, failure: FailedTry) {
