@@ -31,6 +31,7 @@ pub type Card {
   claim every method {
     @id == old @id and @terms == old @terms and @sold_at == old @sold_at
   }
+  claim every method { @outcomes.size >= old @outcomes.size }
 
 // The lists have no defaults, so that a damaged copy can't be read as a card that was never used.
 pub Card is Json
@@ -72,7 +73,7 @@ pub fn Card.outcome(self, month: MonthNumber) -> Outcome? {
 
 // The latest activity in the dormant period before a month's fee comes due. If there is one, the
 // fee must charge nothing.
-pub fn Card.activity_in_period(self, month: Int) -> Activity? {
+pub fn Card.activity_in_period(self, month: MonthNumber) -> Activity? {
   claim (result is not none) == @was_used_in_period(month)
 
   @latest_activity(month - @terms.dormant_months, month)
@@ -129,6 +130,7 @@ fn Card.month_to_refund(self) -> Int? {
 // The request that's waiting to go to the ledger, if there is one. Refunds come first.
 pub fn Card.next_request(self, now: Moment) -> Request? {
   claim if result is some(request) { request.card_id == @id and request.fee == @terms.monthly_fee }
+  claim if result is some(request) { @could_request(request) }
 
   // The only fee that's charged is the current month's, and only if it's not yet settled.
   claim if result is some(request) and request.action is :charge {
@@ -173,6 +175,20 @@ pub spec fn Card.owes_refund(self) -> Bool {
   any index in 0..@outcomes.size {
     @outcomes[index].cost() > 0 and @was_used_in_period(@first_fee_month() + index)
   }
+}
+
+// Whether a ledger that follows `Request.apply` could have given this answer.
+pub fn Card.accepts(self, request: Request, answer: Outcome) -> Bool {
+  @could_request(request)
+    and request.allows(answer)
+    and @agrees_with(month_number(request.month), answer)
+}
+
+// Whether the card could have made this request, now or earlier. That's true of all that it makes,
+// and stays true, but the proofs can't follow a request to the ledger and back.
+pub fn Card.could_request(self, request: Request) -> Bool {
+  request.fee == @terms.monthly_fee
+    and @first_fee_month() <= month_number(request.month) <= @scheduled_month()
 }
 
 // Whether an answer fits what the ledger has said about the month before. When runs overlap,

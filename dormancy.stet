@@ -3,6 +3,8 @@
 
 pub module
 
+must only panic explicitly
+
 part schedule
 
 import json { Json }

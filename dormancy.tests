@@ -181,6 +181,22 @@ test "a refund that the ledger didn't make is reported, and stays owed" {
   expect run_due().is_empty() and Ledger.balances["ann"] == 25.00
 }
 
+test "an answer to a request that was never made changes nothing" {
+  var schedule = Schedule.new()
+  schedule.issue("ann", standard, Clock.now())
+  before = schedule.save()
+
+  made = schedule.next_request("ann", moment("2028-02-01")) else panic("a fee is due")
+  stray = each(
+    Request { ..made, month: month("2028-01") },
+    Request { ..made, month: month("2028-03") },
+    Request { ..made, fee: 4.00 },
+  )
+  expect not schedule.settle(stray, :charged(stray.fee))
+  expect schedule.settle(Request { ..made, card_id: "bo" }, :expired) fails :unknown_card
+  expect schedule.save() == before
+}
+
 test "a canceled run stops, and leaves the rest due" {
   sell("ann")
   sell("bo")

@@ -1,5 +1,6 @@
 // Every card and its next fee. No method waits, so activity can be reported while a fee is on its
-// way to the ledger.
+// way to the ledger. A panic in a method that edits it would end the issuer's whole process, so
+// each of those claims to have none.
 
 part of dormancy
 
@@ -45,6 +46,7 @@ pub fn Schedule.save(self) -> Text { json.encode(self) }
 
 // Adds a card with the terms that were printed on it. Repeating the same call changes nothing.
 pub fn Schedule.issue(edit self, card_id: Str, terms: Terms, sold_at: Moment) fails Refusal {
+  claim never panics
   claim if succeeds {
     @cards.get(card_id) is some(card) and card.terms == terms and card.sold_at == sold_at
   }
@@ -64,6 +66,7 @@ pub fn Schedule.issue(edit self, card_id: Str, terms: Terms, sold_at: Moment) fa
 // Records a purchase, a reload or a balance check, with the time at which it happened. Reports may
 // come late, out of order or more than once.
 pub fn Schedule.report(edit self, card_id: Str, kind: ActivityKind, at: Moment) fails Refusal {
+  claim never panics
   claim succeeds == (is_on_calendar(at) and (old @cards).has(card_id))
   claim if succeeds { @cards[card_id].was_used_in(month_of(at)) }
 
@@ -108,15 +111,44 @@ internal fn Schedule.next_request(self, card_id: Str, now: Moment) -> Request? f
 
 // Records the ledger's answer to a request from `next_request`. Returns false, and changes nothing,
 // if a ledger that follows `Request.apply` couldn't have given it.
-internal fn Schedule.settle(edit self, request: Request, answer: Outcome) -> Bool {
-  edit card = @cards.get(request.card_id) else panic("a card is never dropped")
-  month = month_number(request.month)
-  if not request.allows(answer) or not card.agrees_with(month, answer) { return false }
-  card.settle(month, answer)
+internal fn Schedule.settle(edit self, request: Request, answer: Outcome) -> Bool fails Refusal {
+  spec id = request.card_id
+  spec number = month_number(request.month)
+
+  claim never panics
+  claim succeeds == (old @cards).has(id)
+  claim if succeeds { result == (old @cards)[id].accepts(request, answer) }
+
+  // The month then holds the answer, or the refund that has overtaken it.
+  claim if succeeds and result {
+    @cards[id].outcome(number) is some(recorded)
+      and answer.can_become(recorded)
+      and (recorded == answer or recorded == (old @cards)[id].outcome(number))
+  }
+
+  // Nothing else changes, but for the card's failed try.
+  claim if fails or not result { identical(self, old self) }
+  claim every other: Text {
+    other == id or identical(@cards.get(other), (old @cards).get(other))
+  }
+
+  claim if succeeds { @cards[id].activities == (old @cards)[id].activities }
+  claim if succeeds {
+    every other: MonthNumber {
+      other == number or @cards[id].outcome(other) == (old @cards)[id].outcome(other)
+    }
+  }
+
+  edit card = @cards.get(request.card_id) else fail :unknown_card
+  if not card.accepts(request, answer) { return false }
+  card.settle(month_number(request.month), answer)
   true
 }
 
-internal fn Schedule.note_failure(edit self, failure: FailedTry) {
-  edit card = @cards.get(failure.card_id) else panic("a card is never dropped")
+internal fn Schedule.note_failure(edit self, failure: FailedTry) fails Refusal {
+  claim never panics
+  claim succeeds == (old @cards).has(failure.card_id)
+
+  edit card = @cards.get(failure.card_id) else fail :unknown_card
   card.note_failure(failure)
 }
