@@ -47,6 +47,12 @@ pub fn Card.report(edit self, activity: Activity) {
     if (old self).was_used_in(month) { @was_used_in(month) }
   }
 
+  // Each month keeps its latest activity, and gains no second one.
+  claim @has_kept(activity) and every earlier in old @activities { @has_kept(earlier) }
+  claim if (old self).was_used_in(month_of(activity.at)) {
+    @activities.size == old @activities.size
+  }
+
   claim every kept in @activities { kept == activity or (old @activities).has(kept) }
   claim identical(self, Card { ..old self, activities: @activities })
 
@@ -59,6 +65,11 @@ pub fn Card.report(edit self, activity: Activity) {
 
 pub spec fn Card.was_used_in(self, month: Int) -> Bool {
   @activities.any(activity => month_of(activity.at) == month)
+}
+
+// Whether the card has this activity, or one that's no earlier in the same month.
+pub spec fn Card.has_kept(self, activity: Activity) -> Bool {
+  @activities.any(kept => month_of(kept.at) == month_of(activity.at) and kept.at >= activity.at)
 }
 
 // The first month that begins after the card's sale and a whole dormant period.
@@ -75,6 +86,7 @@ pub fn Card.outcome(self, month: MonthNumber) -> Outcome? {
 // fee must charge nothing.
 pub fn Card.activity_in_period(self, month: MonthNumber) -> Activity? {
   claim (result is not none) == @was_used_in_period(month)
+  claim if result is some(latest) { @is_latest(latest, month - @terms.dormant_months, month) }
 
   @latest_activity(month - @terms.dormant_months, month)
 }
@@ -86,10 +98,17 @@ pub spec fn Card.was_used_in_period(self, month: Int) -> Bool {
 // The latest activity from the start of one month until the start of another.
 pub fn Card.latest_activity(self, from: Int, until: Int) -> Activity? {
   claim (result is not none) == @activities.any(activity => from <= month_of(activity.at) < until)
+  claim if result is some(latest) { @is_latest(latest, from, until) }
 
   @activities
     .filter(activity => from <= month_of(activity.at) < until)
     .max_by(activity => activity.at)
+}
+
+pub spec fn Card.is_latest(self, latest: Activity, from: Int, until: Int) -> Bool {
+  @activities.has(latest)
+    and from <= month_of(latest.at) < until
+    and @activities.all(other => other.at <= latest.at or not (from <= month_of(other.at) < until))
 }
 
 // What to do about a fee that has come due. This is asked again for each try, so a retry sees the
@@ -99,6 +118,14 @@ pub fn Card.action_for(self, month: MonthNumber, now: Moment) -> Action {
   claim (result is :charge)
     == (month == month_of(now)
       and @activities.all(activity => month - month_of(activity.at) > @terms.dormant_months))
+
+  // The reason that's given, which support staff see, is a true one.
+  claim match result {
+    :charge => true
+    :waive(activity) => @is_latest(activity, month - @terms.dormant_months, month)
+    :cancel(activity) => month == month_of(now) and @is_latest(activity, month, month_count)
+    :expire => month != month_of(now)
+  }
 
   if @activity_in_period(month) is some(activity) { return :waive(activity) }
   if month != month_of(now) { return :expire }
@@ -131,6 +158,12 @@ fn Card.month_to_refund(self) -> Int? {
 pub fn Card.next_request(self, now: Moment) -> Request? {
   claim if result is some(request) { request.card_id == @id and request.fee == @terms.monthly_fee }
   claim if result is some(request) { @could_request(request) }
+
+  // No month is settled before it has begun, unless that's to refund it.
+  claim if result is some(request) {
+    request.action == @action_for(month_number(request.month), now)
+      and (@owes_refund() or month_number(request.month) == @scheduled_month() <= month_of(now))
+  }
 
   // The only fee that's charged is the current month's, and only if it's not yet settled.
   claim if result is some(request) and request.action is :charge {
@@ -213,7 +246,7 @@ pub fn Card.settle(edit self, month: MonthNumber, outcome: Outcome) {
     other == month or @outcome(other) == (old self).outcome(other)
   }
 
-  claim @activities == old @activities
+  claim @activities == old @activities and @failed_try is none
 
   @failed_try = none
   index = month - @first_fee_month()
@@ -226,16 +259,34 @@ pub fn Card.settle(edit self, month: MonthNumber, outcome: Outcome) {
 
 // A failure is dropped if an overlapping run has settled its month in the meantime.
 pub fn Card.note_failure(edit self, take failure: FailedTry) {
+  claim if (old self).next_request((old failure).at)?.month == (old failure).month {
+    @failed_try == old failure
+  } else {
+    @failed_try == old @failed_try
+  }
+
+  claim identical(self, Card { ..old self, failed_try: @failed_try })
+
   if @next_request(failure.at)?.month == failure.month { @failed_try = failure }
 }
 
 // The first month that can still be charged if the card isn't used again. It may be past the end of
 // the calendar.
 pub fn Card.next_chargeable_month(self, now: Moment) -> Int {
+  claim @is_chargeable(result, now) and not @is_chargeable(result - 1, now)
+
   var month = max(@scheduled_month(), month_of(now))
   for activity in @activities {
     month = max(month, month_of(activity.at) + @terms.dormant_months + 1)
   }
 
   month
+}
+
+// Whether a month is still to be settled, hasn't ended, and begins a whole period after every
+// activity. If one month is, so is each later one.
+pub spec fn Card.is_chargeable(self, month: Int, now: Moment) -> Bool {
+  month >= @scheduled_month()
+    and month >= month_of(now)
+    and @activities.all(activity => month - month_of(activity.at) > @terms.dormant_months)
 }

@@ -40,6 +40,13 @@ test "reports may be repeated or out of order" {
   expect card.activity_in_period(number("2028-02")) == purchase("2027-06-20")
 }
 
+test "a month keeps its latest activity, whichever is reported last" {
+  var card = sold_on("2027-01-15")
+  dates = each(["2027-06-20", "2027-06-05"], ["2027-06-05", "2027-06-20"])
+  for date in dates { card.report(purchase(date)) }
+  expect card.activities == [purchase("2027-06-20")]
+}
+
 fn Card.next_step(self, now: Str) -> (Text, Action)? {
   request = try @next_request(moment(now))
   ("{request.month}", request.action)
@@ -111,6 +118,27 @@ test "a second answer for a month has to be the same, or a charge and its refund
   card.settle(number("2028-02"), answers[first])
   expect card.agrees_with(number("2028-02"), answers[second])
     == (first == second or (first <= 1 and second <= 1))
+}
+
+fn failed_try(fee_month: Str, at: Str) -> FailedTry {
+  FailedTry { card_id: "ann", month: month(fee_month), at: moment(at), problem: :timed_out }
+}
+
+test "a failed try is kept until its month is settled" {
+  var card = sold_on("2027-01-15")
+  card.note_failure(failed_try("2028-02", "2028-02-01"))
+  card.note_failure(failed_try("2028-02", "2028-02-02"))
+  expect card.failed_try == failed_try("2028-02", "2028-02-02")
+
+  card.settle(number("2028-02"), :charged(2.50))
+  expect card.failed_try is none
+}
+
+test "a failure is dropped if another run has settled its month" {
+  var card = sold_on("2027-01-15")
+  card.settle(number("2028-02"), :charged(2.50))
+  card.note_failure(failed_try("2028-02", each("2028-02-01", "2028-03-01")))
+  expect card.failed_try is none
 }
 
 test "a period that runs past the end of the calendar never has a fee" {

@@ -11,7 +11,7 @@ import json { Json }
 import time { YearMonth }
 import ./card { Card }
 import ./explanation
-import ./months { MonthNumber, is_on_calendar, month_number, month_of, year_month }
+import ./months { MonthNumber, is_on_calendar, month_count, month_number, month_of, year_month }
 import ./posting
 import ./terms
 

@@ -53,6 +53,11 @@ pub fn Schedule.issue(edit self, card_id: Str, terms: Terms, sold_at: Moment) fa
 
   claim if is_on_calendar(sold_at) and not (old @cards).has(card_id) { succeeds }
   claim every id, card in old @cards { identical(@cards[id], card) }
+  claim if succeeds and not (old @cards).has(card_id) {
+    @cards[card_id].activities.is_empty() and @cards[card_id].outcomes.is_empty()
+  }
+
+  claim if fails { identical(self, old self) }
 
   if not is_on_calendar(sold_at) { fail :time_out_of_range }
   if @cards.get(card_id) is some(card) {
@@ -70,6 +75,19 @@ pub fn Schedule.report(edit self, card_id: Str, kind: ActivityKind, at: Moment) 
   claim succeeds == (is_on_calendar(at) and (old @cards).has(card_id))
   claim if succeeds { @cards[card_id].was_used_in(month_of(at)) }
 
+  // Just that activity is recorded, and on that card alone.
+  claim if succeeds {
+    @cards[card_id].has_kept(Activity { kind, at }) and every kept in @cards[card_id].activities {
+      kept == Activity { kind, at } or (old @cards)[card_id].activities.has(kept)
+    }
+  }
+
+  claim if succeeds { @cards[card_id].outcomes == (old @cards)[card_id].outcomes }
+  claim if fails { identical(self, old self) }
+  claim every other: Text {
+    other == card_id or identical(@cards.get(other), (old @cards).get(other))
+  }
+
   if not is_on_calendar(at) { fail :time_out_of_range }
   edit card = @cards.get(card_id) else fail :unknown_card
   card.report(Activity { kind, at })
@@ -85,6 +103,14 @@ pub fn Schedule.explain(self, card_id: Str, month: YearMonth, now: Moment) -> Ex
 // The month of the card's next charge, if it stays unused and its balance covers the fee. Returns
 // none if that would be after the year 9999.
 pub fn Schedule.next_charge(self, card_id: Str, now: Moment) -> YearMonth? fails Refusal {
+  claim succeeds == @cards.has(card_id)
+  claim if succeeds {
+    match result {
+      some(next) => month_number(next) == @cards[card_id].next_chargeable_month(now)
+      none => @cards[card_id].next_chargeable_month(now) >= month_count
+    }
+  }
+
   card = @cards.get(card_id) else fail :unknown_card
   year_month(try MonthNumber.of(card.next_chargeable_month(now)))
 }
@@ -148,6 +174,9 @@ internal fn Schedule.settle(edit self, request: Request, answer: Outcome) -> Boo
 internal fn Schedule.note_failure(edit self, failure: FailedTry) fails Refusal {
   claim never panics
   claim succeeds == (old @cards).has(failure.card_id)
+  claim every id, card in old @cards {
+    @cards[id].activities == card.activities and @cards[id].outcomes == card.outcomes
+  }
 
   edit card = @cards.get(failure.card_id) else fail :unknown_card
   card.note_failure(failure)
