@@ -250,6 +250,18 @@ test "activity pushes the next charge back" {
   expect Fees.next_charge("ann", Clock.now()) is none
 }
 
+test "activity pushes the next charge back by the card's own period" {
+  (period, first, later): (DormantMonths, Str, Str) =
+    each((1, "2027-03", "2027-08"), (24, "2029-02", "2029-07"))
+  sell("ann", 25.00, Terms { monthly_fee: 2.50, dormant_months: period })
+  expect Fees.next_charge("ann", Clock.now()) == month(first)
+  Fees.report("ann", :reload, moment("2027-06-30"))
+  expect Fees.next_charge("ann", Clock.now()) == month(later)
+
+  run_months("2027-07", later)
+  expect movements() == ["{later} -2.50"]
+}
+
 test "a restored schedule goes on where it left off" {
   sold_at = moment("2027-01-15T09:30:00.123456Z")
   Fees.issue("ann", standard, sold_at)
@@ -301,6 +313,8 @@ test "a ledger can store an outcome as JSON" (outcome: Outcome) {
 
 test "refusals and failed tries can be printed" {
   expect "{Refusal.unknown_card}" == "no card has been issued with that id"
+  expect "{Refusal.already_issued}" == "that card was issued with other terms, or at another time"
+  expect "{Refusal.time_out_of_range}" == "the time is outside the years 0 to 9999"
 
   (problem, words): (Problem, Str) = each(
     (:timed_out, "the ledger did not answer in time"),

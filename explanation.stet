@@ -25,6 +25,10 @@ pub data Explanation {
 pub fn explain(card: Card, month: YearMonth, now: Moment) -> Explanation {
   claim result.month == month and result.terms == card.terms and result.sold_at == card.sold_at
   claim result.status == status(card, month, now)
+  claim match result.last_activity {
+    some(last) => card.is_latest(last, 0, month_number(month))
+    none => card.activities.all(activity => month_of(activity.at) >= month_number(month))
+  }
 
   Explanation {
     month,
@@ -36,9 +40,31 @@ pub fn explain(card: Card, month: YearMonth, now: Moment) -> Explanation {
 }
 
 fn status(card: Card, month: YearMonth, now: Moment) -> Status {
+  spec asked = month_number(month)
+
   // Only what the ledger has confirmed is called settled.
-  claim if result is :settled(outcome) { card.outcome(month_number(month)) == outcome }
-  claim (result is :too_early) == (month_number(month) < card.first_fee_month())
+  claim if result is :settled(outcome) { card.outcome(asked) == outcome }
+  claim (result is :too_early) == (asked < card.first_fee_month())
+
+  // Once a month has begun, its fee may have been taken, whether or not the ledger has said so.
+  claim (result is :unconfirmed(_, _))
+    == (card.first_fee_month() <= asked <= month_of(now) and card.outcome(asked) is none)
+  claim (result is :not_due(_)) == (asked >= card.scheduled_month() and asked > month_of(now))
+
+  // A charge is never defended after activity that should have stopped it.
+  claim (result is :refund_owed(_, _))
+    == (card.outcome(asked) is some(:charged(_)) and card.was_used_in_period(asked))
+
+  // What's said to come next is what a run would ask for.
+  claim match result {
+    :not_due(action) =>
+      action is not :expire and action == card.action_for(asked, month.first_day().start_of_day())
+    :unconfirmed(action, failure) =>
+      action == card.action_for(asked, now) and failure == card.failed_try
+    :refund_owed(activity, failure) =>
+      card.action_for(asked, now) == :waive(activity) and failure == card.failed_try
+    :too_early | :settled(_) => true
+  }
 
   number = month_number(month)
   if number < card.first_fee_month() { return :too_early }

@@ -90,3 +90,63 @@ test "a refund is explained before and after it's made" {
   run_on("2028-02-02")
   expect why("2028-02").ends_with("charged and then refunded, because of a purchase on 2028-01-31.")
 }
+
+test "each answer gives the card's own fee and period" {
+  Fees.issue("ann", Terms { monthly_fee: 13.05, dormant_months: 24 }, moment("2027-01-15"))
+  Ledger.balances["ann"] = 20.00
+  expect why("2029-01")
+    == "There is no fee for 2029-01. The 24-month dormant period had not passed since the card's "
+      + "sale on 2027-01-15."
+  expect why("2029-02").starts_with("The 13.05 fee for 2029-02 is not due until 2029-02-01.")
+
+  Clock.set("2029-02-01")
+  expect why("2029-02").starts_with("The 13.05 fee for 2029-02 came due,")
+
+  run_on("2029-02-01")
+  run_on("2029-03-01")
+  expect why("2029-02")
+    == "The 13.05 fee for 2029-02 was charged. The 24-month dormant period had passed with no "
+      + "activity since the card's sale on 2027-01-15."
+  expect why("2029-03")
+    == "The 13.05 fee for 2029-03 was not charged, because the balance of 6.95 did not cover it."
+
+  Fees.report("ann", :reload, moment("2027-02-01"))
+  Ledger.fail_next(:refused)
+  run_on("2029-03-02")
+  expect why("2029-02")
+    == "The 13.05 fee for 2029-02 was charged, and is being refunded because of a reload on "
+      + "2027-02-01, which was reported late. The last try failed, and will be repeated (2029-02 "
+      + "fee, tried at 2029-03-02T00:00:00.000Z: the connection was lost)."
+
+  run_on("2029-03-03")
+  expect why("2029-02")
+    == "The 13.05 fee for 2029-02 was charged and then refunded, because of a reload on 2027-02-01."
+}
+
+test "any fee and period are quoted as they were printed" (printed: Terms) {
+  Fees.issue("ann", printed, moment("0000-01-01"))
+  expect why("0000-01").contains("The {printed.dormant_months}-month dormant period had not passed")
+
+  if month("0000-02").plus_months(printed.dormant_months) is some(first) {
+    expect why("{first}").starts_with("The {printed.monthly_fee} fee for {first} ")
+  }
+}
+
+test "a charge is dated from the sale, if the card's only use came before that" {
+  sell()
+  Fees.report("ann", :balance_check, moment("2027-01-14"))
+  run_on("2028-02-01")
+  expect why("2028-02").ends_with("with no activity since the card's sale on 2027-01-15.")
+}
+
+test "a failure isn't mentioned once its month is settled" {
+  sell()
+  Ledger.fail_next(:refused)
+  run_on("2028-02-01")
+  run_on("2028-02-02")
+
+  Clock.set("2028-03-01")
+  expect why("2028-03")
+    == "The 2.50 fee for 2028-03 came due, but the ledger has not confirmed whether it was "
+      + "charged. It is to be charged if the card stays unused and the balance covers it."
+}

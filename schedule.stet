@@ -96,6 +96,9 @@ pub fn Schedule.report(edit self, card_id: Str, kind: ActivityKind, at: Moment) 
 // Says why a card's fee for a month was or wasn't charged. Asking doesn't count as activity.
 pub fn Schedule.explain(self, card_id: Str, month: YearMonth, now: Moment) -> Explanation
     fails Refusal {
+  claim succeeds == @cards.has(card_id)
+  claim if succeeds { result == explanation.explain(@cards[card_id], month, now) }
+
   card = @cards.get(card_id) else fail :unknown_card
   explanation.explain(card, month, now)
 }
