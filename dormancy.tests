@@ -280,6 +280,22 @@ test "a restored schedule goes on where it left off" {
   expect movements() == ["2028-02 -2.50", "2028-03 -2.50", "2028-03 2.50", "2029-03 -2.50"]
 }
 
+test "a restored card keeps its own fee and period" {
+  sell("ann", 25.00, Terms { monthly_fee: 4.05, dormant_months: 24 })
+  with Fees = Schedule.restore(Fees.save()) { run_months("2027-02", "2029-02") }
+  expect movements() == ["2029-02 -4.05"]
+}
+
+test "any schedule is restored as it was saved" (cards: Map<Text, Terms>, at: Moment) {
+  var schedule = Schedule.new()
+  for card_id, printed in cards {
+    schedule.issue(card_id, printed, Clock.now())
+    schedule.report(card_id, :reload, at) catch :time_out_of_range {}
+  }
+
+  expect Schedule.restore(schedule.save()) == schedule
+}
+
 test "a schedule from an old copy learns of later fees, and repeats or refunds none" {
   sell("ann")
   saved = Fees.save()

@@ -39,10 +39,21 @@ pub fn Schedule.new() -> Schedule { Schedule { cards: Map() } }
 
 // Reads what `save` wrote. Repeat any sales and reports since then before the next run, which finds
 // out from the ledger about the fees since then.
-pub fn Schedule.restore(saved: Str) -> Schedule fails json.Error { json.decode<Schedule>(saved) }
+pub fn Schedule.restore(saved: Str) -> Schedule fails json.Error {
+  claim every schedule: Schedule {
+    if json.spells(saved, schedule) { succeeds and identical(result, schedule) }
+  }
+
+  proof maps_go_by_entries()
+  json.decode<Schedule>(saved)
+}
 
 // The whole schedule, as JSON.
-pub fn Schedule.save(self) -> Text { json.encode(self) }
+pub fn Schedule.save(self) -> Text {
+  claim json.spells(result, self)
+
+  json.encode(self)
+}
 
 // Adds a card with the terms that were printed on it. Repeating the same call changes nothing.
 pub fn Schedule.issue(edit self, card_id: Str, terms: Terms, sold_at: Moment) fails Refusal {
