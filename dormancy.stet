@@ -46,6 +46,14 @@ pub port Ledger {
 // Settles every fee and refund that's due, one card at a time. Returns the tries that failed, which
 // the next run makes again. If the run is canceled, it stops at the try that says so.
 pub fn run_due() -> List<FailedTry> uses Clock, Fees, Ledger {
+  // Every card that's due gets its turn, and every failure is returned.
+  claim before Fees.due_cards(now) { last Clock.now returned reading and reading == now }
+  claim (result.last() is some(failure) and failure.problem is :canceled)
+    or (last Fees.due_cards returned due and every id in due { run_card(id) called })
+  claim every run_card(_) returned tried {
+    if tried is some(failure) { result.has(failure) }
+  }
+
   var failures = List<FailedTry>()
   for card_id in Fees.due_cards(Clock.now()) {
     failure = (run_card(card_id) catch _ { panic("a card is never dropped") }) else continue
@@ -63,6 +71,24 @@ pub fn run_card(card_id: Str) -> FailedTry? fails Refusal uses Clock, Fees, Ledg
   claim before Ledger.post(sent) { last Fees.next_request returned some(next) and next == sent }
   claim before Fees.settle(settled, outcome) {
     last Ledger.post(sent) returned :posted(answer) and sent == settled and answer == outcome
+  }
+
+  // That decision is for this card, at the clock's time.
+  claim before Fees.next_request(id, now) {
+    id == card_id and last Clock.now returned reading and reading == now
+  }
+
+  // It only reports success when nothing is left to do, and no answer was refused.
+  claim if succeeds and result is none {
+    last Fees.next_request returned none
+      and every Fees.settle(_, _) returned is_accepted { is_accepted }
+  }
+
+  claim if succeeds and result is some(failure) {
+    last Ledger.post(sent) returned _
+      and failure.month == sent.month
+      and failure.card_id == card_id
+      and Fees.note_failure(failure) called
   }
 
   while Fees.next_request(card_id, Clock.now()) is some(request) {

@@ -157,6 +157,24 @@ test "one card's failure doesn't hold up the others" {
   expect Ledger.balances["bo"] == 22.50 and Fees.due_cards(Clock.now()) == ["ann"]
 }
 
+type SlowLedger { delay: Duration }
+
+SlowLedger is Ledger {
+  fn post(self, request: Request) -> Ledger.post {
+    Sim.delay(@delay.ms())
+    :posted(request.apply(25.00, none).outcome)
+  }
+}
+
+test "the ledger has 30 seconds to answer" {
+  sell("ann")
+  with Ledger = SlowLedger { delay: 30.1s } {
+    expect run_on("2028-02-01").map(failure => failure.problem) == [:timed_out]
+  }
+
+  with Ledger = SlowLedger { delay: 29.9s } { expect run_due().is_empty() }
+}
+
 test "a refund that the ledger didn't make is reported, and stays owed" {
   sell("ann")
   run_months("2028-02", "2028-02")
@@ -234,6 +252,37 @@ test "overlapping runs, reports and lost messages leave each card with the right
   for (card_id, fee_month), outcome in Ledger.outcomes {
     expect Fees.explain(card_id, fee_month, Clock.now()).status == :settled(outcome)
   }
+}
+
+// Writes each request at once, and takes its time over the reply. As soon as it has charged a fee,
+// the purchase that should have stopped it is reported.
+type LaggingReplies { purchase: Activity }
+
+LaggingReplies is Ledger {
+  fn post(self, request: Request) -> Ledger.post {
+    answer = Ledger.post(request)
+    if request.action is :charge { report(request.card_id, @purchase) }
+    _ = tasks.sleep(1ms * Sim.below(4))
+    answer
+  }
+}
+
+fn report(card_id: Str, activity: Activity) {
+  Fees.report(card_id, activity.kind, activity.at) catch _ { panic("the card was issued") }
+}
+
+test "a charge and its refund may be answered in either order" {
+  sell("ann")
+  Clock.set("2028-02-01")
+  purchase = Activity { kind: :purchase, at: moment("2028-01-31") }
+
+  with Ledger = LaggingReplies { purchase } {
+    expect simulate(only: [], () => tasks.map_index(3, _ => run_due())) == [[], [], []]
+  }
+
+  expect movements() == ["2028-02 -2.50", "2028-02 2.50"]
+  expect Fees.explain("ann", month("2028-02"), Clock.now()).status
+    == :settled(:refunded(2.50, purchase))
 }
 
 test "activity pushes the next charge back" {
