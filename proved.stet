@@ -1,10 +1,11 @@
 // Laws about several calls. This file is only here for its proofs, and users can't import it.
 
-import time
+import time { YearMonth }
 import ./card { Card }
-import ./months { month_of }
-import ./posting { Action, Outcome, Request }
-import ./terms { Fee, Money }
+import ./explanation { explain }
+import ./months { month_number, month_of }
+import ./posting { Action, FailedTry, Outcome, Request }
+import ./terms { Activity, Fee, Money }
 
 // A request as it reaches the ledger, with whatever the card's balance is by then.
 pub data Delivery { request: Request, balance: Money }
@@ -35,6 +36,103 @@ pub fn total_change(fee: Fee, deliveries: [Delivery]) -> Money {
   total
 }
 
+// Something that can happen to one month's fee. Requests and replies are picked by their position,
+// so each may be lost, repeated or overtaken.
+pub type Event =
+  | report(Activity)
+  | send(Moment)          // A run asks for the card's next request.
+  | deliver(Size, Money)  // A request reaches the ledger, where the card has this balance.
+  | reply(Size)           // An answer reaches the schedule.
+  | give_up(FailedTry)
+  | other_month(Request, Outcome)
+
+data Reply { request: Request, answer: Outcome }
+
+pub data Ending { card: Card, taken: Money, has_refused: Bool }
+
+// Plays out a month between a card and a ledger that follows `apply`, from before its first request
+// until `now`. Returns the card, the money that the holder is out of, and whether any answer was
+// taken for a bad one.
+pub fn play(start: Card, month: YearMonth, events: [Event], now: Moment) -> Ending {
+  spec number = month_number(month)
+
+  require start.outcome(month_number(month)) is none
+  require events.all(event => event is not :send(at) or at <= now)
+
+  claim not result.has_refused
+
+  // Support never says that a fee wasn't taken when it was, or the other way round.
+  claim match explain(result.card, month, now).status {
+    :too_early | :not_due(_) => result.taken == 0
+    :settled(outcome) => result.taken == outcome.cost()
+    :unconfirmed(_, _) | :refund_owed(_, _) => true
+  }
+
+  // Once no request is waiting, a fee that came due after activity has cost nothing.
+  claim if result.card.next_request(now) is none and result.card.was_used_in_period(number) {
+    result.taken == 0
+  }
+
+  var card = copy start, sent = List<Request>(), replies = List<Reply>(), has_refused = false
+  var held: Outcome? = none, taken: Money = 0
+  for event in events {
+    invariant not has_refused and taken == (held?.cost() else 0)
+    invariant card.terms == start.terms and card.sold_at == start.sold_at
+
+    // The ledger has only heard of a month that has come up, and only refunded after activity.
+    invariant every request in sent {
+      request.month == month
+        and card.could_request(request)
+        and (number <= month_of(now) or card.outcome(number) is not none)
+        and (request.action is not :waive(_) or card.was_used_in_period(number))
+    }
+
+    invariant if held is some(outcome) {
+      sent.size > 0
+        and Request { ..sent[0], action: :charge }.allows(outcome)
+        and (outcome is not :refunded(_, _) or card.was_used_in_period(number))
+    }
+
+    // Each answer, and so the card's record, is what the ledger holds or once held.
+    invariant every reply in replies {
+      sent.has(reply.request)
+        and reply.request.allows(reply.answer)
+        and held is some(outcome)
+        and reply.answer.can_become(outcome)
+    }
+
+    invariant if card.outcome(number) is some(known) {
+      held is some(outcome) and known.can_become(outcome)
+    }
+
+    match event {
+      :report(activity) => card.report(activity)
+      :send(at) => if card.next_request(at) is some(request) and request.month == month {
+        sent.push(request)
+      }
+      :deliver(index, balance) => if sent.get(index) is some(request) {
+        posting = request.apply(balance, held)
+        held = posting.outcome
+        taken -= posting.balance_change
+        replies.push(Reply { request, answer: posting.outcome })
+      }
+      :reply(index) => if replies.get(index) is some(reply) {
+        if card.accepts(reply.request, reply.answer) {
+          card.settle(month_number(month), reply.answer)
+        } else {
+          has_refused = true
+        }
+      }
+      :give_up(failure) => card.note_failure(failure)
+      :other_month(request, answer) => if request.month != month and card.accepts(request, answer) {
+        card.settle(month_number(request.month), answer)
+      }
+    }
+  }
+
+  Ending { card, taken, has_refused }
+}
+
 // Whether a whole period of calendar months has passed. This counts by dates, as a holder would,
 // and shares nothing with the code's month numbers.
 spec fn has_passed(months: Int, since: Moment, now: Moment) -> Bool {
@@ -49,6 +147,20 @@ pub proof fn a_charge_waits_for_the_whole_period(card: Card, now: Moment) {
   claim every activity in card.activities {
     has_passed(card.terms.dormant_months, activity.at, now)
   }
+}
+
+// The month numbers that the other claims use say the same as the dates do. So no fee is too early,
+// and none is too late either.
+pub proof fn months_agree_with_dates(card: Card, month: YearMonth) {
+  spec period = card.terms.dormant_months
+  spec due_at = month.first_day().start_of_day()
+
+  claim month_of(due_at) == month_number(month)
+  claim (month_number(month) >= card.first_fee_month()) == has_passed(period, card.sold_at, due_at)
+  claim card.was_used_in_period(month_number(month)) == card.activities.any(
+    activity => time.date(activity.at) < month.first_day()
+      and not has_passed(period, activity.at, due_at)
+  )
 }
 
 // In elapsed time, a disclosed year is never short, whatever the leap days or the time of day.

@@ -1,0 +1,16 @@
+import ./dormancy { moment, month }
+import ./terms { Terms }
+
+// The laws would hold of a month in which nothing could ever happen.
+test "a played month can be charged, and then refunded" {
+  card = Card.new("ann", Terms { monthly_fee: 2.50 }, moment("2027-01-15"))
+  now = moment("2028-02-01")
+  charge: List<Event> = [:send(now), :deliver(0, 25.00), :deliver(0, 22.50), :reply(1)]
+  charged = play(card, month("2028-02"), charge, now)
+  expect charged.taken == 2.50 and charged.card.outcomes == [:charged(2.50)]
+
+  late = Activity { kind: :purchase, at: moment("2028-01-31") }
+  refund: List<Event> = [:report(late), :send(now), :deliver(1, 22.50), :reply(2), :reply(0)]
+  refunded = play(card, month("2028-02"), charge + refund, now)
+  expect refunded.taken == 0 and refunded.card.outcomes == [:refunded(2.50, late)]
+}
