@@ -1,14 +1,22 @@
 // Plays generated histories of one card against the package, through its public names alone.
 
 import time { Date, YearMonth }
-import ./dormancy { ActivityKind, Fault, Fees, Ledger, Money, Schedule, Status, Terms, run_due }
+import ./dormancy {
+  ActivityKind, Explanation, Fault, Fee, Fees, Ledger, Money, Schedule, Terms, run_due,
+}
 
 with dormancy
 
-const fee: Money = 2.50
+// A card starts with 6.00, which these fees use up in different ways.
+table Rate | fee: Fee {
+  usual    | 2.50
+  penny    | 0.01
+  half     | 3.00
+  steep    | 6.01
+}
 
 type Days = Int where 0 <= it <= 100
-type Period = Int where 1 <= it <= 13
+type Period = Int where 1 <= it <= 36
 type Event = nothing | use(ActivityKind) | late_check(Days) | save | restore | deliver_held
 
 // Time passes, something happens, and then the fees are run, perhaps with a fault.
@@ -17,6 +25,7 @@ type Steps = List<Step> where it.size <= 30
 
 // The rules as NOTES.md words them, by dates, with no schedule and no ledger.
 type Model {
+  fee: Fee,
   period: Period,
   sold_on: Date,
   balance: Money,
@@ -33,14 +42,25 @@ fn Model.was_used_before(self, month: YearMonth) -> Bool {
   @used_on.any(date => @period_start(month) <= date < month.first_day())
 }
 
+fn Model.is_dormant(self, month: YearMonth) -> Bool {
+  (@used_on + [@sold_on]).all(date => date < @period_start(month))
+}
+
+fn Model.next_charge(self, after: YearMonth) -> YearMonth {
+  var month = after
+  loop {
+    month = month.plus_months(1) else panic("these dates are recent")
+    if @is_dormant(month) { return month }
+  }
+}
+
 fn Model.run(edit self, month: YearMonth) {
   kept = @charged.filter(earlier => not @was_used_before(earlier))
-  @balance += fee * (@charged.size - kept.size)
+  @balance += @fee * (@charged.size - kept.size)
   @charged = kept
 
-  is_dormant = (@used_on + [@sold_on]).all(date => date < @period_start(month))
-  if @tried.add(month) and is_dormant and @balance >= fee {
-    @balance -= fee
+  if @tried.add(month) and @is_dormant(month) and @balance >= @fee {
+    @balance -= @fee
     @charged.push(month)
   }
 }
@@ -54,11 +74,11 @@ type Issuer {
 }
 
 // Sells the card, and waits until its first fee is near.
-fn Issuer.new(period: Period) -> Issuer {
+fn Issuer.new(fee: Fee, period: Period) -> Issuer {
   Clock.set("2027-01-31T23:59:59Z")
-  Fees.issue("ann", Terms { monthly_fee: 2.50, dormant_months: period }, Clock.now())
+  Fees.issue("ann", Terms { monthly_fee: fee, dormant_months: period }, Clock.now())
   Ledger.balances["ann"] = 6.00
-  model = Model { period, sold_on: time.date(Clock.now()), balance: 6.00 }
+  model = Model { fee, period, sold_on: time.date(Clock.now()), balance: 6.00 }
 
   Clock.advance(period * 30 * 24h)
   Issuer { model, schedule: Fees.save(), backup: Fees.save() }
@@ -106,8 +126,8 @@ fn Issuer.take_step(edit self, step: Step) {
   }
 }
 
-fn Issuer.status(self, month: YearMonth) -> Status {
-  Schedule.restore(@schedule).explain("ann", month, Clock.now()).status
+fn Issuer.explain(self, month: YearMonth) -> Explanation {
+  Schedule.restore(@schedule).explain("ann", month, Clock.now())
 }
 
 fn this_month() -> YearMonth { time.date(Clock.now()).year_month() }
@@ -116,22 +136,29 @@ fn cost(month: YearMonth) -> Money {
   -Ledger.movements.filter(moved => moved.month == month).sum(moved => moved.amount)
 }
 
-test "with a working ledger, the fees are exactly the model's" (period: Period, steps: Steps) {
-  var issuer = Issuer.new(period)
+test "with a working ledger, the fees are exactly the model's" (
+  rate: Rate,
+  period: Period,
+  steps: Steps,
+) {
+  var issuer = Issuer.new(rate.fee, period)
   for step in steps {
     issuer.take_step(Step { ..step, fault: none })
     issuer.model.run(this_month())
 
     expect Ledger.balances["ann"] == issuer.model.balance
-    for month in issuer.model.charged { expect cost(month) == fee }
+    for month in issuer.model.charged { expect cost(month) == rate.fee }
+    expect Schedule.restore(issuer.schedule).next_charge("ann", Clock.now())
+      == issuer.model.next_charge(this_month())
   }
 }
 
 test "whatever fails, the holder isn't harmed and support is told the truth" (
+  rate: Rate,
   period: Period,
   steps: Steps,
 ) {
-  var issuer = Issuer.new(period)
+  var issuer = Issuer.new(rate.fee, period)
   for step in steps {
     issuer.take_step(step)
     expect Ledger.balances["ann"] >= 0
@@ -142,13 +169,24 @@ test "whatever fails, the holder isn't harmed and support is told the truth" (
 
   for month in issuer.model.sold_on.year_month().through(this_month()) {
     charges = Ledger.movements.filter(moved => moved.month == month and moved.amount < 0)
-    expect charges.size <= 1 and charges.all(charge => charge.amount == -fee)
+    expect charges.size <= 1 and charges.all(charge => charge.amount == -rate.fee)
     if issuer.model.was_used_before(month) { expect cost(month) == 0 }
 
+    told = issuer.explain(month)
     if issuer.model.sold_on >= issuer.model.period_start(month) {
-      expect charges.is_empty() and issuer.status(month) == :too_early
+      expect charges.is_empty() and told.status == :too_early
     } else {
-      expect issuer.status(month) is :settled(outcome) and outcome.cost() == cost(month)
+      expect told.status is :settled(outcome) and outcome.cost() == cost(month)
+
+      verdict = if charges.is_empty() {
+        "was not charged,"
+      } else if cost(month) == 0 {
+        "was charged and then refunded,"
+      } else {
+        "was charged. The {period}-month"
+      }
+
+      expect "{told}".starts_with("The {rate.fee} fee for {month} {verdict}")
     }
   }
 }
