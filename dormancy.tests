@@ -84,6 +84,18 @@ test "an unknown card or an impossible time is refused" {
   expect Fees.next_charge("bo", Clock.now()) fails :unknown_card
 }
 
+test "the calendar's first and last moments are accepted" {
+  edge = each(moment("0000-01-01"), moment("9999-12-31") + 24h - 1us)
+  expect Fees.issue("ann", standard, edge) succeeds
+  expect Fees.report("ann", :reload, edge) succeeds
+}
+
+test "the fake ledger refuses a card that has no balance" {
+  Fees.issue("ann", standard, Clock.now())
+  expect run_on("2028-02-01").map(failure => failure.problem)
+    == [:ledger_failed("the ledger has no such card")]
+}
+
 test "a fee that fails is retried, and charged once" {
   sell("ann")
   Ledger.fail_next(each(Fault.all))
@@ -155,6 +167,9 @@ test "one card's failure doesn't hold up the others" {
   expect run_on("2028-02-01").map(failure => (failure.card_id, failure.problem))
     == [("ann", problem)]
   expect Ledger.balances["bo"] == 22.50 and Fees.due_cards(Clock.now()) == ["ann"]
+  expect Fees.explain("ann", month("2028-02"), Clock.now()).status
+      is :unconfirmed(:charge, some(last))
+    and last.problem == problem
 }
 
 type SlowLedger { delay: Duration }

@@ -39,3 +39,8 @@ test "a charge that was rightly taken isn't undone" {
   expect request(each(:cancel(purchase), :expire)).apply(10.00, :charged(2.50))
     == Posting { outcome: :charged(2.50) }
 }
+
+test "a charge can only become a refund of the same amount" {
+  refund: Fee = each(2.49, 2.50, 2.51)
+  expect Outcome.charged(2.50).can_become(:refunded(refund, purchase)) == (refund == 2.50)
+}
