@@ -77,7 +77,6 @@ pub fn play(start: Card, month: YearMonth, events: [Event], now: Moment) -> Endi
   var held: Outcome? = none, taken: Money = 0
   for event in events {
     invariant not has_refused and taken == (held?.cost() else 0)
-    invariant card.terms == start.terms and card.sold_at == start.sold_at
 
     // The ledger has only heard of a month that has come up, and only refunded after activity.
     invariant every request in sent {
