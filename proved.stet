@@ -59,6 +59,7 @@ pub fn play(start: Card, month: YearMonth, events: [Event], now: Moment) -> Endi
   require start.outcome(month_number(month)) is none
   require events.all(event => event is not :send(at) or at <= now)
 
+  claim never panics
   claim not result.has_refused
 
   // Support never says that a fee wasn't taken when it was, or the other way round.
