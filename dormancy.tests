@@ -383,6 +383,7 @@ test "a copy that's cut off or contradicts itself is refused" {
     saved.replace(`"monthly_fee":2.50`, `"monthly_fee":4.00`),
     saved.replace(`"id":"ann"`, `"id":"bo"`),
     saved.replace(`"activities":[],`, ""),
+    saved.replace(`"outcomes":`, `"other":`),
   )
   expect Schedule.restore(damaged) fails json.Error { .. }
 }

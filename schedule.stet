@@ -93,6 +93,10 @@ pub fn Schedule.report(edit self, card_id: Str, kind: ActivityKind, at: Moment) 
     }
   }
 
+  claim if succeeds {
+    every earlier in (old @cards)[card_id].activities { @cards[card_id].has_kept(earlier) }
+  }
+
   claim if succeeds { @cards[card_id].outcomes == (old @cards)[card_id].outcomes }
   claim if fails { identical(self, old self) }
   claim every other: Text {
