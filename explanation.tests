@@ -72,6 +72,25 @@ test "a fee whose reply was lost is unconfirmed until the ledger says what happe
   expect why("2028-02").starts_with("The 2.50 fee for 2028-02 was charged.")
 }
 
+test "a charge that's still on its way isn't ruled out" {
+  sell()
+  Ledger.fail_next(:held_up)
+  run_on("2028-02-01")
+  Fees.report("ann", :purchase, moment("2028-02-02"))
+
+  (today, reason): (Str, Str) =
+    each(("2028-02-02", "of a purchase on 2028-02-02"), ("2028-03-01", "2028-02 has ended"))
+  Clock.set(today)
+  told = why("2028-02")
+
+  Ledger.deliver_held()
+  run_on(today)
+  expect Ledger.balances["ann"] == 22.50
+  expect told.contains(
+    "Unless a charge was already sent, it will not be collected, because {reason}."
+  )
+}
+
 test "a fee that activity overtook is explained" {
   sell()
   Fees.report("ann", :balance_check, moment("2028-02-01T00:00:05Z"))
