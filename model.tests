@@ -190,3 +190,32 @@ test "whatever fails, the holder isn't harmed and support is told the truth" (
     }
   }
 }
+
+// Whether a holder who hears this should be ready to pay the fee.
+fn warns_of_a_charge(told: Str) -> Bool {
+  ["It is to be charged", "was charged. The", "Unless a charge was already sent"].any(
+    words => told.contains(words)
+  )
+}
+
+test "whenever a holder asks, they're warned of each fee that they end up paying" (
+  rate: Rate,
+  period: Period,
+  steps: Steps,
+) {
+  var issuer = Issuer.new(rate.fee, period), ruled_out = Set<YearMonth>()
+  for step in steps {
+    issuer.take_step(step)
+
+    next_month = this_month().plus_months(1) else panic("these dates are recent")
+    schedule = Schedule.restore(issuer.schedule)
+    for month in issuer.model.sold_on.year_month().through(next_month) {
+      told = schedule.explain("ann", month, Clock.now())
+      if not warns_of_a_charge("{told}") { ruled_out.add(month) }
+    }
+  }
+
+  // Requests that were held up get there first, which is the worst order for the holder.
+  issuer.take_step(Step { wait: 0, event: :deliver_held, fault: none })
+  for month in ruled_out { expect cost(month) == 0 }
+}
