@@ -120,12 +120,14 @@ fn Explanation.verdict(self, outcome: Outcome) -> Text {
   }
 }
 
+// Only a waiver undoes a charge, so nothing else can promise that the fee won't be paid.
 fn Explanation.plan(self, action: Action) -> Text {
+  dropped = "Unless a charge was already sent, it will not be collected"
   match action {
     :charge => "It is to be charged if the card stays unused and the balance covers it."
     :waive(activity) => "It is to be waived, because of {activity}."
-    :cancel(activity) => "It will not be collected now, because of {activity}."
-    :expire => "It will not be collected now, because {@month} has ended."
+    :cancel(activity) => "{dropped}, because of {activity}."
+    :expire => "{dropped}, because {@month} has ended."
   }
 }
 

@@ -49,7 +49,9 @@ test "a charge names the card's last use before it" {
 test "a missed month and a low balance are explained" {
   sell(1.00)
   Clock.set("2028-03-01")
-  expect why("2028-02").ends_with("It will not be collected now, because 2028-02 has ended.")
+  expect why("2028-02").ends_with(
+    "Unless a charge was already sent, it will not be collected, because 2028-02 has ended."
+  )
 
   run_on("2028-03-01")
   expect why("2028-02")
@@ -64,9 +66,9 @@ test "a fee whose reply was lost is unconfirmed until the ledger says what happe
   Fees.report("ann", :balance_check, moment("2028-02-02"))
   expect why("2028-02")
     == "The 2.50 fee for 2028-02 came due, but the ledger has not confirmed whether it was "
-      + "charged. It will not be collected now, because of a balance check on 2028-02-02. The last "
-      + "try failed, and will be repeated (2028-02 fee, tried at 2028-02-01T00:00:00.000Z: the "
-      + "connection was lost)."
+      + "charged. Unless a charge was already sent, it will not be collected, because of a balance "
+      + "check on 2028-02-02. The last try failed, and will be repeated (2028-02 fee, tried at "
+      + "2028-02-01T00:00:00.000Z: the connection was lost)."
 
   run_on("2028-02-03")
   expect why("2028-02").starts_with("The 2.50 fee for 2028-02 was charged.")
