@@ -388,6 +388,16 @@ test "a copy that's cut off or contradicts itself is refused" {
   expect Schedule.restore(damaged) fails json.Error { .. }
 }
 
+test "a copy that has lost a card's period is refused" {
+  sell("ann", 25.00, Terms { monthly_fee: 2.50, dormant_months: 24 })
+  saved = Fees.save()
+  damaged: Text = each(
+    saved.replace(`,"dormant_months":24`, ""),
+    saved.replace("dormant_months", "dormant_monthr"),
+  )
+  expect Schedule.restore(damaged) fails json.Error { .. }
+}
+
 test "a ledger can store an outcome as JSON" (outcome: Outcome) {
   expect json.decode<Outcome>(json.encode(outcome)) == outcome
 }
