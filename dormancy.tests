@@ -398,6 +398,58 @@ test "a copy that has lost a card's period is refused" {
   expect Schedule.restore(damaged) fails json.Error { .. }
 }
 
+// Each way to leave out or misspell one member, at any depth.
+fn damaged_copies(tree: json.Tree) -> List<json.Tree> {
+  var copies = List<json.Tree>()
+  match tree {
+    :list(items) => for index, item in items {
+      for damaged in damaged_copies(item) {
+        var changed = copy items
+        changed[index] = damaged
+        copies.push(:list(changed))
+      }
+    }
+    :object(members) => for index, name in members.names {
+      var without = copy tree
+      _ = without.remove(name)
+      copies.push(without)
+      copies.push(with_member(without, "{name}x", members.values[index]))
+      for damaged in damaged_copies(members.values[index]) {
+        copies.push(with_member(tree, name, damaged))
+      }
+    }
+    else => {}
+  }
+
+  copies
+}
+
+fn with_member(take tree: json.Tree, name: Str, value: json.Tree) -> json.Tree {
+  _ = tree.put(name, value)
+  tree
+}
+
+test "a restore makes up nothing that its copy lacks, and drops nothing that it has" {
+  sell("ann", 25.00, Terms { monthly_fee: 2.50, dormant_months: 24 })
+  run_months("2029-02", "2029-03")
+  Fees.report("ann", :purchase, moment("2029-02-20"))
+  run_months("2029-04", "2029-04")
+  Ledger.fail_next(:refused)
+  expect run_on("2029-05-01").size == 1
+
+  var refused = 0
+  for damaged in damaged_copies(json.decode<json.Tree>(Fees.save())) {
+    restored = Schedule.restore(damaged.json()) catch _ {
+      refused += 1
+      continue
+    }
+
+    expect restored.save() == damaged.json()
+  }
+
+  expect refused > 0
+}
+
 test "a ledger can store an outcome as JSON" (outcome: Outcome) {
   expect json.decode<Outcome>(json.encode(outcome)) == outcome
 }
