@@ -398,6 +398,17 @@ test "a copy that has lost a card's period is refused" {
   expect Schedule.restore(damaged) fails json.Error { .. }
 }
 
+test "a copy that has been reformatted is restored" {
+  sell("ann", 25.00, Terms { monthly_fee: 2.50, dormant_months: each(12, 24) })
+  run_months("2029-02", "2029-02")
+  saved = Fees.save()
+  var sorted = json.decode<json.Tree>(saved)
+  sorted.sort()
+
+  reformatted: Text = each("{saved}\n", json.pretty(saved), sorted.json())
+  expect reformatted != saved and Schedule.restore(reformatted).save() == saved
+}
+
 // Each way to leave out or misspell one member, at any depth.
 fn damaged_copies(tree: json.Tree) -> List<json.Tree> {
   var copies = List<json.Tree>()

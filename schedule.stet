@@ -41,12 +41,24 @@ pub fn Schedule.new() -> Schedule { Schedule { cards: Map() } }
 // out from the ledger about the fees since then.
 pub fn Schedule.restore(saved: Str) -> Schedule fails json.Error {
   claim every schedule: Schedule {
-    if json.spells(saved, schedule) { succeeds and identical(result, schedule) }
+    if saved == schedule.save() and json.spells(saved, schedule) {
+      succeeds and identical(result, schedule)
+    }
   }
 
   proof maps_go_by_entries()
-  json.decode<Schedule>(saved)
+  restored = json.decode_saved<Schedule>(saved)
+
+  // A missing period has just been read as the usual one. A copy that isn't what `save` would write
+  // may only have been reformatted, so it's refused if it lacks one.
+  if restored.save() != saved { _ = json.decode<SavedPeriods>(saved) }
+  restored
 }
+
+// The part of a saved schedule that has a default in Terms, but that a copy mustn't leave out.
+data SavedPeriods is Json { cards: Map<Text, SavedCard> }
+data SavedCard { terms: SavedTerms }
+data SavedTerms { dormant_months: DormantMonths }
 
 // The whole schedule, as JSON.
 pub fn Schedule.save(self) -> Text {
