@@ -6,7 +6,6 @@
 3. **Is a month that was missed charged later?** No. If the ledger or the scheduler is down until a month has ended, the issuer loses that fee, so that fees never pile up on a holder.
 4. **What if activity is reported after the fee that it should have stopped?** The fee is refunded, so the month comes to nothing.
 5. **What if the card is used after a fee came due, but before the ledger took it?** The next run cancels the fee, since the card is no longer dormant. If a charge that was sent before the report reaches the ledger first, it stands, because the card was dormant when the fee came due. So a slow report of a reload on the 5th lets a retry on the 10th take the fee out of that reload. Such a charge could be refunded instead.
-6. **Should a run refuse a clock that has jumped?** It can't tell a jump from an outage, so it believes the clock. One run that's ten years ahead charges even cards in use, breaking rules 1 and 2. Nothing refunds that, and no other fee is taken for those ten years. A limit on the gap between runs would stop it, but someone would have to lift that after a long outage. While a clock is behind, a fee that was taken without a reply can be explained as "not due", against rule 6.
 7. **Should a wrong date be refused, or be correctable?** Any date on the calendar is believed for good. A sale dated in the year 1 is charged at once, and a purchase dated 2207 ends the card's fees.
 8. **Can a card be closed?** Not now. One that the ledger has dropped, or whose charge it has lost and so can't refund, fails on every run.
 9. **Should cards that keep failing go last?** Each run takes the cards in the order they were issued. If the caller stops every run after 4 minutes, eight cards that time out keep all later ones from their fees and refunds.
@@ -20,6 +19,7 @@
 4. I'm charged at most once for any month, however often the fee is retried.
 5. A charge is exactly the amount that was printed when my card was sold, and never a later rate.
 6. Support never tells me that a fee wasn't taken when it was, or that it won't be when it still can.
+7. A run whose clock is more than 35 days past the last run or confirmation moves no money.
 
 ## Other rules
 - Amounts have two decimal places and no currency. A fee is more than zero, and a dormant period is at least one whole month.

@@ -1,6 +1,8 @@
 // Runs whose clock is wrong, through the package's public names alone.
 
-import ./dormancy { Fees, Ledger, Schedule, Terms, moment, run_card, run_due }
+import ./dormancy {
+  ClockJump, Fees, Ledger, Request, Schedule, Terms, moment, month, run_card, run_due,
+}
 
 with dormancy
 
@@ -14,22 +16,114 @@ fn run_on(date: Str) {
   expect run_due().is_empty()
 }
 
+fn expect_refusal_on(date: Str) {
+  Clock.set(date)
+  expect run_due() fails ClockJump { .. }
+}
+
+fn months_charged() -> List<Text> { Ledger.movements.map(moved => "{moved.month}") }
+
 test "a run with a clock ten years ahead charges nothing" {
   sell()
   Fees.report("ann", :purchase, moment("2027-05-20"))
   run_on("2027-06-01")
-  run_on("2037-06-01")
-  expect Ledger.balances["ann"] == 25.00
+  saved = Fees.save()
+
+  with Fees = Schedule.restore(saved) {
+    Clock.set("2037-06-01")
+    jump = ClockJump { last_run: moment("2027-06-01"), now: moment("2037-06-01") }
+    expect run_due() fails ClockJump(refusal) and refusal == jump
+    expect run_card("ann") fails ClockJump(refusal) and refusal == jump
+    expect Ledger.balances["ann"] == 25.00 and Ledger.post never called and Fees.save() == saved
+
+    run_on("2027-06-02")
+    expect Fees.next_charge("ann", Clock.now()) == month("2028-06")
+  }
+}
+
+test "a run exactly 35 days on goes ahead, and one a second later never does" {
+  sell()
+  run_on("2028-01-27")
+  for _ in 0..2 { expect_refusal_on("2028-03-02T00:00:01Z") }
+
+  run_on("2028-03-02")
+  expect months_charged() == ["2028-03"] and Ledger.balances["ann"] == 22.50
+}
+
+test "after an outage, runs go ahead once the time is confirmed" {
+  sell()
+  run_on("2028-01-31")
+  expect_refusal_on("2028-05-10")
+
+  Fees.confirm_time(moment("2028-05-10"))
+  expect Ledger.post never called and Ledger.balances["ann"] == 25.00
+
+  run_on("2028-05-10")
+  expect months_charged() == ["2028-05"] and Ledger.balances["ann"] == 22.50
+}
+
+test "a copy from before runs were remembered believes its first clock" {
+  saved = `{"cards":{"ann":{"id":"ann","terms":{"monthly_fee":2.50,"dormant_months":12},`
+    + `"sold_at":"2027-01-15T00:00:00.000Z","activities":[],"outcomes":[{"charged":2.50}]}}}`
+  Ledger.balances["ann"] = 22.50
+
+  with Fees = Schedule.restore(saved) {
+    run_on("2028-06-01")
+    expect months_charged() == ["2028-06"] and Ledger.balances["ann"] == 20.00
+    expect_refusal_on("2028-08-01")
+  }
+}
+
+// Sets the clock ten years ahead while it answers.
+type JumpingLedger {}
+
+JumpingLedger is Ledger {
+  fn post(self, request: Request) -> Ledger.post {
+    Clock.set("2038-02-01")
+    Ledger.post(request)
+  }
+}
+
+test "a run stops if the clock jumps in the middle of it" {
+  sell()
+  Fees.issue("bo", Terms { monthly_fee: 2.50 }, moment("2027-01-15"))
+  Ledger.balances["bo"] = 25.00
+
+  with Ledger = JumpingLedger {} { expect_refusal_on("2028-02-01") }
+  expect months_charged() == ["2028-02"] and Ledger.balances["bo"] == 25.00
+  run_on("2028-02-02")
+}
+
+test "a run of a card that doesn't exist isn't counted" {
+  saved = Fees.save()
+  expect run_card("ann") fails :unknown_card
+  expect Fees.save() == saved
+}
+
+test "a refusal prints both times" {
+  expect "{ClockJump { last_run: moment("2027-06-01"), now: moment("2037-06-01") }}"
+    == "the clock says 2037-06-01T00:00:00.000Z, which is more than 35 days past the last run at "
+      + "2027-06-01T00:00:00.000Z"
 }
 
 type Days = Int where -100 <= it <= 4000
 type Nudge = Int where -1 <= it <= 1
-type Scope = all_cards | one_card
+type Scope = all_cards | one_card | confirmation
 
 // A run's clock, measured from the last moment that should be believed. Small numbers are drawn
 // most often, so most runs are near that limit.
 data Run { days: Days, micros: Nudge, scope: Scope }
 type Runs = List<Run> where it.size <= 20
+
+fn start(scope: Scope) -> ClockJump? {
+  match scope {
+    :all_cards => _ = run_due() catch jump { return jump }
+    :one_card => _ = run_card("ann") catch ClockJump(jump) { return jump }
+    :confirmation => Fees.confirm_time(Clock.now())
+  }
+
+  none
+}
 
 test "a run goes ahead just if it's within 35 days of the latest one that did" (runs: Runs) {
   sell()
@@ -41,15 +135,15 @@ test "a run goes ahead just if it's within 35 days of the latest one that did" (
     requests = Ledger.post.calls.size
 
     with Fees = Schedule.restore(saved) {
-      match run.scope {
-        :all_cards => _ = run_due()
-        :one_card => _ = run_card("ann")
-      }
-
-      if Clock.now() > limit {
+      refusal = start(run.scope)
+      if run.scope is :confirmation {
+        expect Ledger.post.calls.size == requests
+        latest = max(latest, Clock.now())
+      } else if Clock.now() > limit {
+        expect refusal == ClockJump { last_run: latest, now: Clock.now() }
         expect Ledger.post.calls.size == requests and Fees.save() == saved
       } else {
-        expect Fees.due_cards(Clock.now()).is_empty()
+        expect refusal is none and Fees.due_cards(Clock.now()).is_empty()
         latest = max(latest, Clock.now())
       }
 

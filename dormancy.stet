@@ -44,19 +44,33 @@ pub port Ledger {
 }
 
 // Settles every fee and refund that's due, one card at a time. Returns the tries that failed, which
-// the next run makes again. If the run is canceled, it stops at the try that says so.
-pub fn run_due() -> List<FailedTry> uses Clock, Fees, Ledger {
+// the next run makes again. If the run is canceled, it stops at the try that says so. It's refused
+// if the clock is more than 35 days past the last run.
+pub fn run_due() -> List<FailedTry> fails ClockJump uses Clock, Fees, Ledger {
   // Every card that's due gets its turn, and every failure is returned.
   claim before Fees.due_cards(now) { last Clock.now returned reading and reading == now }
-  claim (result.last() is some(failure) and failure.problem is :canceled)
-    or (last Fees.due_cards returned due and every id in due { run_card(id) called })
-  claim every run_card(_) returned tried {
-    if tried is some(failure) { result.has(failure) }
+  claim if succeeds {
+    (result.last() is some(failure) and failure.problem is :canceled)
+      or (last Fees.due_cards returned due and every id in due { run_card(id) called })
   }
 
+  claim if succeeds {
+    every run_card(_) returned tried {
+      if tried is some(failure) { result.has(failure) }
+    }
+  }
+
+  // A run counts even if nothing is due, and only the schedule refuses one.
+  claim before Fees.due_cards(now) { Fees.admit_run(now) returned _ }
+  claim fails == (Fees.admit_run failed or run_card failed)
+
+  now = Clock.now()
+  Fees.admit_run(now)
+
   var failures = List<FailedTry>()
-  for card_id in Fees.due_cards(Clock.now()) {
-    failure = (run_card(card_id) catch _ { panic("a card is never dropped") }) else continue
+  for card_id in Fees.due_cards(now) {
+    failure =
+      (run_card(card_id) catch Refusal(_) { panic("a card is never dropped") }) else continue
     failures.push(failure)
     if failure.problem is :canceled { break }
   }
@@ -65,8 +79,8 @@ pub fn run_due() -> List<FailedTry> uses Clock, Fees, Ledger {
 }
 
 // Settles whatever is due for one card, or returns the try that failed. Runs may overlap, even for
-// the same card.
-pub fn run_card(card_id: Str) -> FailedTry? fails Refusal uses Clock, Fees, Ledger {
+// the same card. It counts as a run, and is refused as `run_due` is.
+pub fn run_card(card_id: Str) -> FailedTry? fails Refusal | ClockJump uses Clock, Fees, Ledger {
   // Each request is the schedule's latest decision, and only the ledger's answer to it is recorded.
   claim before Ledger.post(sent) { last Fees.next_request returned some(next) and next == sent }
   claim before Fees.settle(settled, outcome) {

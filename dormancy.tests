@@ -142,6 +142,7 @@ test "months that were missed aren't charged later" {
   expect run_on("2028-02-01").size == 1
 
   Ledger.is_down = false
+  Fees.confirm_time(moment("2028-06-10"))
   expect run_on("2028-06-10").is_empty()
   expect movements() == ["2028-06 -2.50"]
 }
@@ -217,9 +218,9 @@ test "a refund that the ledger didn't make is reported, and stays owed" {
 test "an answer to a request that was never made changes nothing" {
   var schedule = Schedule.new()
   schedule.issue("ann", standard, Clock.now())
+  made = schedule.next_request("ann", moment("2028-02-01")) else panic("a fee is due")
   before = schedule.save()
 
-  made = schedule.next_request("ann", moment("2028-02-01")) else panic("a fee is due")
   stray = each(
     Request { ..made, month: month("2028-01") },
     Request { ..made, month: month("2028-03") },

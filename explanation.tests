@@ -35,6 +35,7 @@ test "a charge names the card's last use before it" {
   sell()
   run_on("2028-02-01")
   Fees.report("ann", :purchase, moment("2028-02-10"))
+  Fees.confirm_time(moment("2029-03-01"))
   run_on("2029-03-01")
 
   expect why("2028-02")

@@ -2,7 +2,7 @@
 
 import time { Date, YearMonth }
 import ./dormancy {
-  ActivityKind, Explanation, Fault, Fee, Fees, Ledger, Money, Schedule, Terms, run_due,
+  ActivityKind, ClockJump, Explanation, Fault, Fee, Fees, Ledger, Money, Schedule, Terms, run_due,
 }
 
 with dormancy
@@ -70,6 +70,8 @@ type Issuer {
   model: Model,
   schedule: Text,
   backup: Text,
+  last_run: Moment? = none,
+  backup_last_run: Moment? = none,
   reports: List<(ActivityKind, Moment)> = [],
 }
 
@@ -110,9 +112,20 @@ fn Issuer.take_step(edit self, step: Step) {
       :nothing => {}
       :use(kind) => @use(kind)
       :late_check(days) => @report(:balance_check, Clock.now() - days * 24h)
-      :save => @backup = Fees.save()
-      :restore => for (kind, at) in @reports { Fees.report("ann", kind, at) }
+      :save => {
+        @backup = Fees.save()
+        @backup_last_run = @last_run
+      }
+      :restore => {
+        @last_run = @backup_last_run
+        for (kind, at) in @reports { Fees.report("ann", kind, at) }
+      }
       :deliver_held => Ledger.deliver_held()
+    }
+
+    if @last_run is some(last) and Clock.now() - last > 35 * 24h {
+      expect run_due() fails ClockJump { .. }
+      Fees.confirm_time(Clock.now())
     }
 
     if step.fault is some(fault) and not Fees.due_cards(Clock.now()).is_empty() {
@@ -122,6 +135,7 @@ fn Issuer.take_step(edit self, step: Step) {
       expect run_due().is_empty()
     }
 
+    @last_run = Clock.now()
     @schedule = Fees.save()
   }
 }

@@ -4,7 +4,12 @@
 
 part of dormancy
 
-pub port type Schedule { cards: Map<Text, Card> }
+pub port type Schedule {
+  cards: Map<Text, Card>,
+
+  // The latest time at which a run went ahead, or that the issuer confirmed.
+  last_run: Moment?,
+}
   claim every id, card in @cards { card.id == id }
 
   // A card is never dropped, its sale and terms never change, and its activity isn't forgotten.
@@ -19,6 +24,9 @@ pub port type Schedule { cards: Map<Text, Card> }
         if card.was_used_in(month) { @cards[id].was_used_in(month) }
       }
     }
+  }
+  claim every method {
+    if old @last_run is some(earlier) { @last_run is some(later) and later >= earlier }
   }
 
 Schedule is Json { is_saved = true }
@@ -35,7 +43,19 @@ Refusal is Shown {
   }
 }
 
-pub fn Schedule.new() -> Schedule { Schedule { cards: Map() } }
+const longest_gap = 35 * 24h
+
+// Why a run was refused. Either the clock is wrong, or there was an outage, which the issuer can
+// vouch for with `confirm_time`.
+pub data ClockJump { last_run: Moment, now: Moment }
+
+ClockJump is Shown {
+  fn text(self) -> Text {
+    "the clock says {@now}, which is more than 35 days past the last run at {@last_run}"
+  }
+}
+
+pub fn Schedule.new() -> Schedule { Schedule { cards: Map(), last_run: none } }
 
 // Reads what `save` wrote. Repeat any sales and reports since then before the next run, which finds
 // out from the ledger about the fees since then.
@@ -120,6 +140,42 @@ pub fn Schedule.report(edit self, card_id: Str, kind: ActivityKind, at: Moment) 
   card.report(Activity { kind, at })
 }
 
+// Vouches for the present time, so that runs go ahead again after an outage of more than 35 days.
+// It counts as a run at that time, and sends nothing.
+pub fn Schedule.confirm_time(edit self, now: Moment) {
+  claim never panics
+  claim @last_run == max(old @last_run else now, now)
+  claim identical(self, Schedule { ..old self, last_run: @last_run })
+
+  @last_run = max(@last_run else now, now)
+}
+
+// Counts a run at this time, or refuses it.
+internal fn Schedule.admit_run(edit self, now: Moment) fails ClockJump {
+  claim never panics
+  claim fails == (old self).has_jumped(now)
+  claim if fails {
+    identical(self, old self)
+  } else {
+    @last_run == max(old @last_run else now, now)
+  }
+
+  claim identical(self, Schedule { ..old self, last_run: @last_run })
+
+  @check_clock(now)
+  @confirm_time(now)
+}
+
+fn Schedule.check_clock(self, now: Moment) fails ClockJump {
+  if @last_run is some(last_run) and now - last_run > longest_gap {
+    fail ClockJump { last_run, now }
+  }
+}
+
+spec fn Schedule.has_jumped(self, now: Moment) -> Bool {
+  @last_run is some(last_run) and now - last_run > 35 * 24h
+}
+
 // Says why a card's fee for a month was or wasn't charged. Asking doesn't count as activity.
 pub fn Schedule.explain(self, card_id: Str, month: YearMonth, now: Moment) -> Explanation
     fails Refusal {
@@ -157,12 +213,24 @@ pub fn Schedule.due_cards(self, now: Moment) -> List<Text> {
   due
 }
 
-internal fn Schedule.next_request(self, card_id: Str, now: Moment) -> Request? fails Refusal {
-  claim succeeds == @cards.has(card_id)
-  claim if succeeds { result == @cards[card_id].next_request(now) }
+// Each request has its own reading of the clock, so a jump in the middle of a run is refused too.
+internal fn Schedule.next_request(edit self, card_id: Str, now: Moment) -> Request?
+    fails Refusal | ClockJump {
+  claim never panics
+  claim succeeds == ((old @cards).has(card_id) and not (old self).has_jumped(now))
+  claim if succeeds { result == (old @cards)[card_id].next_request(now) }
+  claim if fails {
+    identical(self, old self)
+  } else {
+    @last_run == max(old @last_run else now, now)
+  }
 
-  card = @cards.get(card_id) else fail :unknown_card
-  card.next_request(now)
+  claim identical(self, Schedule { ..old self, last_run: @last_run })
+
+  if not @cards.has(card_id) { fail Refusal.unknown_card }
+  @check_clock(now)
+  @confirm_time(now)
+  @cards[card_id].next_request(now)
 }
 
 // Records the ledger's answer to a request from `next_request`. Returns false, and changes nothing,
