@@ -1,5 +1,6 @@
 // Runs that are stopped before they've got past the cards that keep failing.
 
+import json
 import sim
 import tasks
 import ./dormancy { Fees, Ledger, Request, Schedule, Terms, moment, run_due }
@@ -36,4 +37,74 @@ test "stuck cards don't keep a later one from its fee" {
 
   expect Ledger.balances["ann"] == 22.50
   expect Fees.due_cards(Clock.now()).size == stuck
+}
+
+table Wait | time: Duration {
+  instant  | 0s
+  short    | 10s
+  long     | 20s
+  endless  | 60s
+}
+
+// Takes its time over each card, and then fails for all but Ann's.
+type SlowLedger { waits: Map<Text, Duration>, reports_cancel: Bool }
+
+SlowLedger is Ledger {
+  fn post(self, request: Request) -> Ledger.post {
+    _ = tasks.sleep(@waits[request.card_id])
+    if tasks.is_canceled() {
+      return if @reports_cancel { :canceled } else { :failed("stopped") }
+    }
+
+    if request.card_id == "ann" { Ledger.post(request) } else { :failed("stuck") }
+  }
+}
+
+type Waits = List<Wait> where it.size <= 8
+type Stop = deadline | cancel
+type Spare = Int where 0 <= it <= 12
+type Tick = Int where -1 <= it <= 1
+
+fn run_for(limit: Duration, stop: Stop) {
+  match stop {
+    :deadline => _ = tasks.within(limit, () => run_due())
+    :cancel => _ = tasks.cancel_when(() => run_due(), () => _ = tasks.sleep(limit))
+  }
+}
+
+// Each run is long enough for Ann's request, if that has the run to itself. The clock may stand
+// still or go back, and between runs the schedule is kept in a database that reorders it.
+test "however runs are stopped, a refund waits at most two runs for each stuck card" (
+  ahead: Waits,
+  behind: Waits,
+  is_slow: Bool,
+  spare: Spare,
+  stop: Stop,
+  reports_cancel: Bool,
+  tick: Tick,
+) {
+  needed = if is_slow { 15s } else { 0s }
+  var waits = Map<Text, Duration>()
+  for index, wait in ahead { waits["ahead {index}"] = wait.time }
+  waits["ann"] = needed
+  for index, wait in behind { waits["behind {index}"] = wait.time }
+  for card_id, _ in waits { sell(card_id) }
+
+  Clock.set("2028-02-15")
+  expect run_due().is_empty()
+  for card_id, _ in waits { Fees.report(card_id, :purchase, moment("2028-01-31")) }
+
+  var saved = Fees.save()
+  for _ in 0..2 * (waits.size - 1) + 1 {
+    var stored = json.decode<json.Tree>(saved)
+    stored.sort()
+    with Fees = Schedule.restore(stored.json()), Ledger = SlowLedger { waits, reports_cancel } {
+      run_for(needed + 1s + spare * 10s, stop)
+      saved = Fees.save()
+    }
+
+    Clock.advance(tick * 5m)
+  }
+
+  expect Ledger.balances["ann"] == 25.00
 }
