@@ -13,6 +13,7 @@ import ./card { Card }
 import ./explanation
 import ./months { MonthNumber, is_on_calendar, month_count, month_number, month_of, year_month }
 import ./posting
+import ./queue { Queue }
 import ./terms
 
 pub type Money = terms.Money
@@ -68,11 +69,15 @@ pub fn run_due() -> List<FailedTry> fails ClockJump uses Clock, Fees, Ledger {
   Fees.admit_run(now)
 
   var failures = List<FailedTry>()
-  for card_id in Fees.due_cards(now) {
+  for index, card_id in Fees.due_cards(now) {
     failure =
       (run_card(card_id) catch Refusal(_) { panic("a card is never dropped") }) else continue
     failures.push(failure)
-    if failure.problem is :canceled { break }
+    if failure.problem is :canceled {
+      // The first card has had the whole run, and would otherwise have every later one too.
+      if index == 0 { Fees.end_turn(card_id) }
+      break
+    }
   }
 
   failures
@@ -119,6 +124,9 @@ pub fn run_card(card_id: Str) -> FailedTry? fails Refusal | ClockJump uses Clock
 
     failure = FailedTry { card_id, month: request.month, at: Clock.now(), problem }
     Fees.note_failure(failure)
+
+    // A canceled request may never have reached the ledger, so that card keeps its place.
+    if problem is not :canceled { Fees.end_turn(card_id) }
     return failure
   }
 

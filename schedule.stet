@@ -9,6 +9,8 @@ pub port type Schedule {
 
   // The latest time at which a run went ahead, or that the issuer confirmed.
   last_run: Moment?,
+
+  queue: Queue?,  // There is none until a try has failed.
 }
   claim every id, card in @cards { card.id == id }
 
@@ -55,7 +57,7 @@ ClockJump is Shown {
   }
 }
 
-pub fn Schedule.new() -> Schedule { Schedule { cards: Map(), last_run: none } }
+pub fn Schedule.new() -> Schedule { Schedule { cards: Map(), last_run: none, queue: none } }
 
 // Reads what `save` wrote. Repeat any sales and reports since then before the next run, which finds
 // out from the ledger about the fees since then.
@@ -201,7 +203,8 @@ pub fn Schedule.next_charge(self, card_id: Str, now: Moment) -> YearMonth? fails
   year_month(try MonthNumber.of(card.next_chargeable_month(now)))
 }
 
-// The ids of the cards that have a fee or a refund to settle. This looks at every card.
+// The ids of the cards that have a fee or a refund to settle, in the order to take them, with
+// those that keep failing last. This looks at every card.
 pub fn Schedule.due_cards(self, now: Moment) -> List<Text> {
   claim every id, card in @cards { result.has(id) == (card.next_request(now) is not none) }
 
@@ -210,7 +213,17 @@ pub fn Schedule.due_cards(self, now: Moment) -> List<Text> {
     if card.next_request(now) is not none { due.push(id) }
   }
 
+  if @queue is some(queue) { due.sort_by_int(id => queue.place(id)) }
   due
+}
+
+// Lets the other due cards go ahead of one whose try has failed.
+internal fn Schedule.end_turn(edit self, card_id: Str) {
+  claim never panics
+  claim identical(self, Schedule { ..old self, queue: @queue })
+
+  if @queue is none { @queue = Queue.new() }
+  if edit @queue is some(queue) { queue.end_turn(card_id) }
 }
 
 // Each request has its own reading of the clock, so a jump in the middle of a run is refused too.
@@ -250,7 +263,7 @@ internal fn Schedule.settle(edit self, request: Request, answer: Outcome) -> Boo
       and (recorded == answer or recorded == (old @cards)[id].outcome(number))
   }
 
-  // Nothing else changes, but for the card's failed try.
+  // Nothing else changes, but for the card's failed try and its place.
   claim if fails or not result { identical(self, old self) }
   claim every other: Text {
     other == id or identical(@cards.get(other), (old @cards).get(other))
@@ -266,6 +279,7 @@ internal fn Schedule.settle(edit self, request: Request, answer: Outcome) -> Boo
   edit card = @cards.get(request.card_id) else fail :unknown_card
   if not card.accepts(request, answer) { return false }
   card.settle(month_number(request.month), answer)
+  if edit @queue is some(queue) { queue.forget(request.card_id) }
   true
 }
 

@@ -1,9 +1,8 @@
 // Runs that are stopped before they've got past the cards that keep failing.
 
 import json
-import sim
 import tasks
-import ./dormancy { Fees, Ledger, Request, Schedule, Terms, moment, run_due }
+import ./dormancy { Fees, Ledger, Request, Schedule, Terms, moment, run_card, run_due }
 
 with dormancy
 
@@ -17,8 +16,9 @@ type StuckLedger {}
 
 StuckLedger is Ledger {
   fn post(self, request: Request) -> Ledger.post {
-    if request.card_id != "ann" { Sim.delay(60_000) }
-    Ledger.post(request)
+    if request.card_id == "ann" { return Ledger.post(request) }
+    _ = tasks.sleep(1h)
+    :failed("too late")
   }
 }
 
@@ -107,4 +107,44 @@ test "however runs are stopped, a refund waits at most two runs for each stuck c
   }
 
   expect Ledger.balances["ann"] == 25.00
+}
+
+fn fail_run() {
+  Ledger.is_down = true
+  expect not run_due().is_empty()
+  Ledger.is_down = false
+}
+
+test "a card that fails goes last, after one more try if it was the latest to" {
+  for card_id in ["cy", "bo", "ann"] { sell(card_id) }
+  Clock.set("2028-02-01")
+  fail_run()
+  sell("di")
+  expect Fees.due_cards(Clock.now()) == ["ann", "di", "cy", "bo"]
+
+  Ledger.fail_next(:refused)
+  expect run_card("ann") is not none
+  expect Fees.due_cards(Clock.now()) == ["di", "cy", "bo", "ann"]
+
+  // Once a card has had an answer, its failures are forgotten.
+  fail_run()
+  expect run_due().is_empty()
+  expect Fees.due_cards(moment("2028-03-01")) == ["cy", "bo", "ann", "di"]
+}
+
+test "stuck cards don't hold up a caller's own tasks either" {
+  for index in 0..20 { sell("stuck {index}") }
+  sell("ann")
+  for index in 20..40 { sell("stuck {index}") }
+
+  Clock.set("2028-02-01")
+  workers = each(1, 2)
+  with Ledger = StuckLedger {} {
+    for _ in 0..3 {
+      due = Fees.due_cards(Clock.now())
+      _ = tasks.within(4m, () => tasks.map(due, workers, card_id => run_card(card_id)))
+    }
+  }
+
+  expect Ledger.balances["ann"] == 22.50
 }
