@@ -84,6 +84,18 @@ test "an unknown card or an impossible time is refused" {
   expect Fees.next_charge("bo", Clock.now()) fails :unknown_card
 }
 
+test "a sale or a report with an empty date is refused" {
+  sell("ann")
+  saved = Fees.save()
+  empty = moment(each("0001-01-01", "1970-01-01", "1999-12-31T23:59:59Z"))
+  expect Fees.issue("bo", standard, empty) fails :time_out_of_range
+  expect Fees.report("ann", :purchase, empty) fails :time_out_of_range
+  expect Fees.save() == saved
+
+  expect Fees.issue("bo", standard, moment("2000-01-01")) succeeds
+  expect Fees.report("ann", :purchase, moment("2207-01-01")) succeeds
+}
+
 test "the calendar's first and last moments are accepted" {
   edge = each(moment("0000-01-01"), moment("9999-12-31") + 24h - 1us)
   expect Fees.issue("ann", standard, edge) succeeds
