@@ -89,6 +89,9 @@ pub fn Schedule.save(self) -> Text {
   json.encode(self)
 }
 
+// Whether a sale or a report may have this date.
+spec fn is_in_range(at: Moment) -> Bool { is_on_calendar(at) and time.date(at).year >= 2000 }
+
 // Adds a card with the terms that were printed on it. Repeating the same call changes nothing.
 pub fn Schedule.issue(edit self, card_id: Str, terms: Terms, sold_at: Moment) fails Refusal {
   claim never panics
@@ -96,7 +99,8 @@ pub fn Schedule.issue(edit self, card_id: Str, terms: Terms, sold_at: Moment) fa
     @cards.get(card_id) is some(card) and card.terms == terms and card.sold_at == sold_at
   }
 
-  claim if is_on_calendar(sold_at) and not (old @cards).has(card_id) { succeeds }
+  claim if succeeds { is_in_range(sold_at) }
+  claim if is_in_range(sold_at) and not (old @cards).has(card_id) { succeeds }
   claim every id, card in old @cards { identical(@cards[id], card) }
   claim if succeeds and not (old @cards).has(card_id) {
     @cards[card_id].activities.is_empty() and @cards[card_id].outcomes.is_empty()
@@ -117,7 +121,7 @@ pub fn Schedule.issue(edit self, card_id: Str, terms: Terms, sold_at: Moment) fa
 // come late, out of order or more than once.
 pub fn Schedule.report(edit self, card_id: Str, kind: ActivityKind, at: Moment) fails Refusal {
   claim never panics
-  claim succeeds == (is_on_calendar(at) and (old @cards).has(card_id))
+  claim succeeds == (is_in_range(at) and (old @cards).has(card_id))
   claim if succeeds { @cards[card_id].was_used_in(month_of(at)) }
 
   // Just that activity is recorded, and on that card alone.
