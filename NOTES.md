@@ -24,7 +24,7 @@
 ## Other rules
 - Amounts have two decimal places and no currency. A fee is more than zero, and a dormant period is at least one whole month.
 - Issuing a card again with the same terms and time changes nothing. With different ones, it's refused.
-- A report for a card that hasn't been issued is refused, and so is a sale or a report that's dated outside the years 0 to 9999.
+- A report for a card that hasn't been issued is refused, and so is a sale or a report that's dated outside the years 2000 to 9999 in UTC. A saved copy that holds an earlier date still restores.
 - Activity that's dated in the future is accepted, so that a till with a fast clock can't lose it. Nothing is charged until a whole period after that date.
 - From a card's first fee month on, the ledger gets a request for every month, even one that charges nothing.
 - A month that the balance didn't cover isn't tried again, and the next month is tried as usual.

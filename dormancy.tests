@@ -75,7 +75,8 @@ test "a sale can be repeated, but not backdated" {
 
 test "an unknown card or an impossible time is refused" {
   sell("ann")
-  impossible = each(moment("0000-01-01") - 1us, moment("9999-12-31") + 24h)
+  impossible =
+    each(moment("0000-01-01") - 1us, moment("2000-01-01") - 1us, moment("9999-12-31") + 24h)
   expect Fees.issue("bo", standard, impossible) fails :time_out_of_range
   expect Fees.report("ann", :reload, impossible) fails :time_out_of_range
   expect Fees.report("bo", :reload, Clock.now()) fails :unknown_card
@@ -96,8 +97,15 @@ test "a sale or a report with an empty date is refused" {
   expect Fees.report("ann", :purchase, moment("2207-01-01")) succeeds
 }
 
-test "the calendar's first and last moments are accepted" {
-  edge = each(moment("0000-01-01"), moment("9999-12-31") + 24h - 1us)
+test "a copy that holds an empty date is still restored" {
+  saved = `{"cards":{"ann":{"id":"ann","terms":{"monthly_fee":2.50,"dormant_months":12},`
+    + `"sold_at":"1970-01-01T00:00:00.000Z",`
+    + `"activities":[{"kind":"purchase","at":"0001-01-01T00:00:00.000Z"}],"outcomes":[]}}}`
+  expect Schedule.restore(saved).save() == saved
+}
+
+test "the first and last moments in range are accepted" {
+  edge = each(moment("2000-01-01"), moment("9999-12-31") + 24h - 1us)
   expect Fees.issue("ann", standard, edge) succeeds
   expect Fees.report("ann", :reload, edge) succeeds
 }
@@ -481,7 +489,7 @@ test "a ledger can store an outcome as JSON" (outcome: Outcome) {
 test "refusals and failed tries can be printed" {
   expect "{Refusal.unknown_card}" == "no card has been issued with that id"
   expect "{Refusal.already_issued}" == "that card was issued with other terms, or at another time"
-  expect "{Refusal.time_out_of_range}" == "the time is outside the years 0 to 9999"
+  expect "{Refusal.time_out_of_range}" == "the time is outside the years 2000 to 9999"
 
   (problem, words): (Problem, Str) = each(
     (:timed_out, "the ledger did not answer in time"),

@@ -146,11 +146,15 @@ test "each answer gives the card's own fee and period" {
 }
 
 test "any fee and period are quoted as they were printed" (printed: Terms) {
-  Fees.issue("ann", printed, moment("0000-01-01"))
-  expect why("0000-01").contains("The {printed.dormant_months}-month dormant period had not passed")
+  card = Card.new("ann", printed, moment("0000-01-01"))
+  expect "{explain(card, month("0000-01"), Clock.now())}".contains(
+    "The {printed.dormant_months}-month dormant period had not passed"
+  )
 
   if month("0000-02").plus_months(printed.dormant_months) is some(first) {
-    expect why("{first}").starts_with("The {printed.monthly_fee} fee for {first} ")
+    expect "{explain(card, first, Clock.now())}".starts_with(
+      "The {printed.monthly_fee} fee for {first} "
+    )
   }
 }
 

@@ -40,7 +40,7 @@ Refusal is Shown {
     match self {
       :unknown_card => "no card has been issued with that id"
       :already_issued => "that card was issued with other terms, or at another time"
-      :time_out_of_range => "the time is outside the years 0 to 9999"
+      :time_out_of_range => "the time is outside the years 2000 to 9999"
     }
   }
 }
@@ -89,7 +89,11 @@ pub fn Schedule.save(self) -> Text {
   json.encode(self)
 }
 
-// Whether a sale or a report may have this date.
+// Systems send 1970-01-01 or 0001-01-01 for a missing date, which would make a new card dormant.
+const earliest_date = time.Date { year: 2000, month: 1, day: 1 }
+
+fn is_believable(at: Moment) -> Bool { at >= earliest_date.start_of_day() and is_on_calendar(at) }
+
 spec fn is_in_range(at: Moment) -> Bool { is_on_calendar(at) and time.date(at).year >= 2000 }
 
 // Adds a card with the terms that were printed on it. Repeating the same call changes nothing.
@@ -108,7 +112,7 @@ pub fn Schedule.issue(edit self, card_id: Str, terms: Terms, sold_at: Moment) fa
 
   claim if fails { identical(self, old self) }
 
-  if not is_on_calendar(sold_at) { fail :time_out_of_range }
+  if not is_believable(sold_at) { fail :time_out_of_range }
   if @cards.get(card_id) is some(card) {
     if card.terms != terms or card.sold_at != sold_at { fail :already_issued }
     return
@@ -141,7 +145,7 @@ pub fn Schedule.report(edit self, card_id: Str, kind: ActivityKind, at: Moment) 
     other == card_id or identical(@cards.get(other), (old @cards).get(other))
   }
 
-  if not is_on_calendar(at) { fail :time_out_of_range }
+  if not is_believable(at) { fail :time_out_of_range }
   edit card = @cards.get(card_id) else fail :unknown_card
   card.report(Activity { kind, at })
 }
