@@ -1,4 +1,4 @@
-import ./dormancy { Fees, Ledger, moment, month, run_due }
+import ./dormancy { Fees, Ledger, Schedule, moment, month, run_due }
 
 with dormancy
 
@@ -73,6 +73,27 @@ test "a fee whose reply was lost is unconfirmed until the ledger says what happe
 
   run_on("2028-02-03")
   expect why("2028-02").starts_with("The 2.50 fee for 2028-02 was charged.")
+}
+
+test "a fee that has been sent is unconfirmed, even by a slow clock" {
+  sell()
+  Ledger.fail_next(:lost_reply)
+  run_on("2028-02-01T00:00:01Z")
+  expect Ledger.balances["ann"] == 22.50
+
+  expect_february_sent(Schedule.restore(Fees.save()))
+  Clock.set("2028-01-31T23:59:59Z")
+  expect why("2028-02").starts_with(
+    "The 2.50 fee for 2028-02 came due, but the ledger has not confirmed whether it was charged. "
+      + "It is to be charged if"
+  )
+  expect why("2028-03").starts_with("The 2.50 fee for 2028-03 is not due until 2028-03-01.")
+}
+
+fn expect_february_sent(schedule: Schedule) {
+  slow = moment("2028-01-31T23:59:59Z")
+  expect schedule.explain("ann", month("2028-02"), slow).status is :unconfirmed(:charge, _)
+  expect schedule.explain("ann", month("2028-03"), slow).status == :not_due(:charge)
 }
 
 test "a charge that's still on its way isn't ruled out" {
