@@ -48,30 +48,30 @@ pub type Event =
 
 data Reply { request: Request, answer: Outcome }
 
-pub data Ending { card: Card, taken: Money, has_refused: Bool }
+pub data Ending { card: Card, taken: Money, was_sent: Bool, has_refused: Bool }
 
-// Plays out a month between a card and a ledger that follows `apply`, from before its first request
-// until `now`. Returns the card, the money that the holder is out of, and whether any answer was
-// taken for a bad one.
+// Plays out a month between a card and a ledger that follows `apply`, from before its first
+// request. Returns the card, the money that the holder is out of, whether any request was sent, and
+// whether any answer was taken for a bad one. Support then asks at `now`, which may be any time.
 pub fn play(start: Card, month: YearMonth, events: [Event], now: Moment) -> Ending {
   spec number = month_number(month)
 
   require start.outcome(month_number(month)) is none
-  require events.all(event => event is not :send(at) or at <= now)
 
   claim never panics
   claim not result.has_refused
 
   // Support never says that a fee wasn't taken when it was, or the other way round.
   claim match explain(result.card, month, now).status {
-    :too_early | :not_due(_) => result.taken == 0
+    :too_early | :not_due(_) => result.taken == 0 and not result.was_sent
     :settled(outcome) => result.taken == outcome.cost()
     :unconfirmed(_, _) | :refund_owed(_, _) => true
   }
 
-  // Once no request is waiting, a fee that came due after activity has cost nothing.
+  // Once a run finds no request waiting, and none was sent later than that, a fee that came due
+  // after activity has cost nothing.
   claim if result.card.next_request(now) is none and result.card.was_used_in_period(number) {
-    result.taken == 0
+    result.taken == 0 or events.any(event => event is :send(at) and at > now)
   }
 
   var card = copy start, sent = List<Request>(), replies = List<Reply>(), has_refused = false
@@ -83,7 +83,9 @@ pub fn play(start: Card, month: YearMonth, events: [Event], now: Moment) -> Endi
     invariant every request in sent {
       request.month == month
         and card.could_request(request)
-        and (number <= month_of(now) or card.outcome(number) is not none)
+        and (number <= month_of(now)
+          or card.outcome(number) is not none
+          or events.any(sending => sending is :send(at) and at > now))
         and (request.action is not :waive(_) or card.was_used_in_period(number))
     }
 
@@ -130,7 +132,7 @@ pub fn play(start: Card, month: YearMonth, events: [Event], now: Moment) -> Endi
     }
   }
 
-  Ending { card, taken, has_refused }
+  Ending { card, taken, was_sent: sent.size > 0, has_refused }
 }
 
 // Whether a whole period of calendar months has passed. This counts by dates, as a holder would,
