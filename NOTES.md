@@ -20,6 +20,7 @@
 6. Support never tells me that a fee wasn't taken when it was, or that it won't be when it still can.
 7. A run whose clock is more than 35 days past the last run or confirmation moves no money.
 8. Other people's stuck cards can't hold up my refund for good.
+9. Support never tells me that a fee isn't due once it has been sent for collection.
 
 ## Other rules
 - Amounts have two decimal places and no currency. A fee is more than zero, and a dormant period is at least one whole month.

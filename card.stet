@@ -4,6 +4,7 @@
 // January, with a period of 12 months, owes nothing until February 1 of the next year.
 
 import json { Json }
+import time { YearMonth }
 import ./months { MonthNumber, month_count, month_number, month_of, year_month }
 import ./posting { Action, FailedTry, Outcome, Request }
 import ./terms { Activity, Terms }
@@ -24,6 +25,9 @@ pub type Card {
 
   // The latest failure of the request that's waiting, for support staff to see.
   pub readonly failed_try: FailedTry?,
+
+  // The latest month for which a request has gone to the ledger, whether or not it was answered.
+  pub readonly last_sent: YearMonth?,
 }
   claim every outcome in @outcomes { outcome.cost() == 0 or outcome.cost() == @terms.monthly_fee }
   claim @outcomes.is_empty()
@@ -37,7 +41,7 @@ pub type Card {
 pub Card is Json
 
 pub fn Card.new(id: Str, terms: Terms, sold_at: Moment) -> Card {
-  Card { id, terms, sold_at, activities: [], outcomes: [], failed_try: none }
+  Card { id, terms, sold_at, activities: [], outcomes: [], failed_try: none, last_sent: none }
 }
 
 // Reports may come late, out of order or more than once.
@@ -203,6 +207,32 @@ pub fn Card.next_request(self, now: Moment) -> Request? {
     action: @action_for(month, now),
   }
 }
+
+// Returns the next request, and notes that it's about to be sent.
+pub fn Card.start_request(edit self, now: Moment) -> Request? {
+  claim result == (old self).next_request(now)
+  claim if result is some(request) { @was_sent(month_number(request.month)) }
+
+  // No other month is called sent, but for the earlier ones, and none is forgotten.
+  claim every month: MonthNumber {
+    @was_sent(month)
+      == ((old self).was_sent(month)
+        or (result is some(request) and month <= month_number(request.month)))
+  }
+
+  claim identical(self, Card { ..old self, last_sent: @last_sent })
+
+  request = try @next_request(now)
+  @last_sent = if @was_sent(month_number(request.month)) { @sent_through() } else { request.month }
+  request
+}
+
+pub fn Card.was_sent(self, month: MonthNumber) -> Bool {
+  @sent_through() is some(latest) and month <= month_number(latest)
+}
+
+// A copy that was saved before cards had `last_sent` only knows of a request that failed.
+fn Card.sent_through(self) -> YearMonth? { @last_sent else @failed_try?.month }
 
 pub spec fn Card.owes_refund(self) -> Bool {
   any index in 0..@outcomes.size {

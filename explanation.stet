@@ -8,7 +8,7 @@ import ./terms { Activity, Terms }
 
 pub type Status =
   | too_early  // The month begins before the first dormant period after the sale has ended.
-  | not_due(Action)  // The month hasn't begun. The action is what the activity so far calls for.
+  | not_due(Action)  // The month hasn't begun or been sent. Its activity so far calls for this.
   | unconfirmed(Action, FailedTry?)  // The ledger hasn't answered, so it may have charged the fee.
   | refund_owed(Activity, FailedTry?)  // The fee was charged before this activity was reported.
   | settled(Outcome)
@@ -41,15 +41,18 @@ pub fn explain(card: Card, month: YearMonth, now: Moment) -> Explanation {
 
 fn status(card: Card, month: YearMonth, now: Moment) -> Status {
   spec asked = month_number(month)
+  spec start = month.first_day().start_of_day()
+  spec has_come_up = asked <= month_of(now) or card.was_sent(asked)
 
   // Only what the ledger has confirmed is called settled.
   claim if result is :settled(outcome) { card.outcome(asked) == outcome }
   claim (result is :too_early) == (asked < card.first_fee_month())
 
-  // Once a month has begun, its fee may have been taken, whether or not the ledger has said so.
+  // Once a month has begun or been sent, its fee may have been taken, whether or not the ledger has
+  // said so.
   claim (result is :unconfirmed(_, _))
-    == (card.first_fee_month() <= asked <= month_of(now) and card.outcome(asked) is none)
-  claim (result is :not_due(_)) == (asked >= card.scheduled_month() and asked > month_of(now))
+    == (card.first_fee_month() <= asked and has_come_up and card.outcome(asked) is none)
+  claim (result is :not_due(_)) == (asked >= card.scheduled_month() and not has_come_up)
 
   // A charge is never defended after activity that should have stopped it.
   claim (result is :refund_owed(_, _))
@@ -57,10 +60,10 @@ fn status(card: Card, month: YearMonth, now: Moment) -> Status {
 
   // What's said to come next is what a run would ask for.
   claim match result {
-    :not_due(action) =>
-      action is not :expire and action == card.action_for(asked, month.first_day().start_of_day())
-    :unconfirmed(action, failure) =>
-      action == card.action_for(asked, now) and failure == card.failed_try
+    :not_due(action) => action is not :expire and action == card.action_for(asked, start)
+    :unconfirmed(action, failure) => action
+        == card.action_for(asked, if asked <= month_of(now) { now } else { start })
+      and failure == card.failed_try
     :refund_owed(activity, failure) =>
       card.action_for(asked, now) == :waive(activity) and failure == card.failed_try
     :too_early | :settled(_) => true
@@ -74,7 +77,13 @@ fn status(card: Card, month: YearMonth, now: Moment) -> Status {
       return :unconfirmed(card.action_for(number, now), card.failed_try)
     }
 
-    return :not_due(card.action_for(number, month.first_day().start_of_day()))
+    // A run's clock may be ahead of the one that support uses.
+    action = card.action_for(number, month.first_day().start_of_day())
+    return if card.was_sent(number) {
+      :unconfirmed(action, card.failed_try)
+    } else {
+      :not_due(action)
+    }
   }
 
   if outcome is :charged(_) and card.activity_in_period(number) is some(activity) {

@@ -96,6 +96,48 @@ fn expect_february_sent(schedule: Schedule) {
   expect schedule.explain("ann", month("2028-03"), slow).status == :not_due(:charge)
 }
 
+// Takes each fee, and has support ask about it before the answer is back.
+type AskedMeanwhile {}
+
+AskedMeanwhile is Ledger {
+  fn post(self, request: posting.Request) -> Ledger.post {
+    answer = Ledger.post(request)
+    ask_about_february() catch _ { panic("the card was issued") }
+    answer
+  }
+}
+
+fn ask_about_february() {
+  expect_february_sent(Schedule.restore(Fees.save()))
+  expect Fees.explain("ann", month("2028-02"), moment("2028-01-31T23:59:59Z")).status
+    == :unconfirmed(:charge, none)
+}
+
+test "a fee is unconfirmed from the moment that it's sent" {
+  sell()
+  with Ledger = AskedMeanwhile {} { run_on("2028-02-01T00:00:01Z") }
+  expect Ledger.balances["ann"] == 22.50
+  expect Fees.explain("ann", month("2028-02"), moment("2028-01-31")).status
+    == :settled(:charged(2.50))
+}
+
+test "an older copy knows that a fee was sent from its failed try, even after a refund" {
+  saved = `{"cards":{"ann":{"id":"ann","terms":{"monthly_fee":2.50,"dormant_months":12},`
+    + `"sold_at":"2026-12-15T00:00:00.000Z","activities":[],"outcomes":[{"charged":2.50}],`
+    + `"failed_try":{"card_id":"ann","month":"2028-02","at":"2028-02-01T00:00:01.000Z",`
+    + `"problem":"timed_out"}}}}`
+  Ledger.is_down = true
+
+  with Fees = Schedule.restore(saved) {
+    expect_february_sent(Schedule.restore(saved))
+
+    Fees.report("ann", :purchase, moment("2027-01-10"))
+    run_on("2028-02-02")
+    expect Ledger.post.calls.map(call => call.args.request.month) == [month("2028-01")]
+    expect_february_sent(Schedule.restore(Fees.save()))
+  }
+}
+
 test "a charge that's still on its way isn't ruled out" {
   sell()
   Ledger.fail_next(:held_up)

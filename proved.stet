@@ -83,6 +83,8 @@ pub fn play(start: Card, month: YearMonth, events: [Event], now: Moment) -> Endi
     invariant every request in sent {
       request.month == month
         and card.could_request(request)
+        and card.last_sent is not none
+        and card.was_sent(number)
         and (number <= month_of(now)
           or card.outcome(number) is not none
           or events.any(sending => sending is :send(at) and at > now))
@@ -109,7 +111,7 @@ pub fn play(start: Card, month: YearMonth, events: [Event], now: Moment) -> Endi
 
     match event {
       :report(activity) => card.report(activity)
-      :send(at) => if card.next_request(at) is some(request) and request.month == month {
+      :send(at) => if card.start_request(at) is some(request) and request.month == month {
         sent.push(request)
       }
       :deliver(index, balance) => if sent.get(index) is some(request) {

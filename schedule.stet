@@ -27,6 +27,15 @@ pub port type Schedule {
       }
     }
   }
+
+  // Nor is a request that has been sent, or the time of the latest run.
+  claim every method {
+    every id, card in old @cards {
+      if card.last_sent is some(earlier) {
+        @cards[id].last_sent is some(later) and month_number(later) >= month_number(earlier)
+      }
+    }
+  }
   claim every method {
     if old @last_run is some(earlier) { @last_run is some(later) and later >= earlier }
   }
@@ -234,7 +243,8 @@ internal fn Schedule.end_turn(edit self, card_id: Str) {
   if edit @queue is some(queue) { queue.end_turn(card_id) }
 }
 
-// Each request has its own reading of the clock, so a jump in the middle of a run is refused too.
+// Returns the card's next request, which counts as sent from then on. Each one has its own reading
+// of the clock, so a jump in the middle of a run is refused too.
 internal fn Schedule.next_request(edit self, card_id: Str, now: Moment) -> Request?
     fails Refusal | ClockJump {
   claim never panics
@@ -246,12 +256,23 @@ internal fn Schedule.next_request(edit self, card_id: Str, now: Moment) -> Reque
     @last_run == max(old @last_run else now, now)
   }
 
-  claim identical(self, Schedule { ..old self, last_run: @last_run })
+  claim if succeeds and result is some(request) {
+    @cards[card_id].was_sent(month_number(request.month))
+  }
+
+  claim if succeeds {
+    @cards[card_id].activities == (old @cards)[card_id].activities
+      and @cards[card_id].outcomes == (old @cards)[card_id].outcomes
+  }
+
+  claim every other: Text {
+    other == card_id or identical(@cards.get(other), (old @cards).get(other))
+  }
 
   if not @cards.has(card_id) { fail Refusal.unknown_card }
   @check_clock(now)
   @confirm_time(now)
-  @cards[card_id].next_request(now)
+  @cards[card_id].start_request(now)
 }
 
 // Records the ledger's answer to a request from `next_request`. Returns false, and changes nothing,
