@@ -423,11 +423,67 @@ test "a copy that has been reformatted is restored" {
   sell("ann", 25.00, Terms { monthly_fee: 2.50, dormant_months: each(12, 24) })
   run_months("2029-02", "2029-02")
   saved = Fees.save()
-  var sorted = json.decode<json.Tree>(saved)
-  sorted.sort()
-
-  reformatted: Text = each("{saved}\n", json.pretty(saved), sorted.json())
+  reformatted: Text = each("{saved}\n", json.pretty(saved), reordered(saved))
   expect reformatted != saved and Schedule.restore(reformatted).save() == saved
+}
+
+// Puts each object's members in alphabetical order, as a database might.
+fn reordered(saved: Str) -> Text {
+  var tree = json.decode<json.Tree>(saved)
+  tree.sort()
+  tree.json()
+}
+
+test "a reordered copy keeps each card's period, and is refused without one" {
+  sell("ann")
+  sell("bo", 25.00, Terms { monthly_fee: 2.50, dormant_months: 36 })
+  stored = reordered(Fees.save())
+
+  restored = Schedule.restore(stored)
+  expect restored.next_charge("ann", Clock.now()) == month("2028-02")
+  expect restored.next_charge("bo", Clock.now()) == month("2030-02")
+  expect Schedule.restore(stored.replace(`"dormant_months":36,`, "")) fails json.Error { .. }
+}
+
+type Period = Int where 1 <= it <= 48
+type Progress = unsent | in_flight | failed | charged
+data DrawnCard { fee: Fee, period: Period, used: ActivityKind?, progress: Progress }
+
+fn schedule_of(cards: Map<Text, DrawnCard>) -> Schedule {
+  var schedule = Schedule.new()
+  for card_id, drawn in cards {
+    printed = Terms { monthly_fee: drawn.fee, dormant_months: drawn.period }
+    schedule.issue(card_id, printed, Clock.now())
+    if drawn.progress is not :unsent {
+      at = moment("2032-01-01")
+      request = schedule.next_request(card_id, at) else panic("every period has passed")
+      if drawn.progress is :charged { expect schedule.settle(request, :charged(drawn.fee)) }
+      if drawn.progress is :failed {
+        schedule.note_failure(FailedTry { card_id, month: request.month, at, problem: :timed_out })
+        schedule.end_turn(card_id)
+      }
+    }
+
+    if drawn.used is some(kind) { schedule.report(card_id, kind, Clock.now()) }
+  }
+
+  schedule
+}
+
+test "any schedule is restored from a reformatted copy, unless that lacks a period" (
+  cards: Map<Text, DrawnCard>,
+) {
+  schedule = schedule_of(cards)
+  saved = schedule.save()
+  for stored in [reordered(saved), json.pretty(saved), json.pretty(reordered(saved)), " {saved}"] {
+    expect Schedule.restore(stored) == schedule
+  }
+
+  for card_id, _ in cards {
+    var tree = json.decode<json.Tree>(saved)
+    expect tree.remove_at(["cards", card_id, "terms", "dormant_months"]) is not none
+    expect Schedule.restore(tree.json()) fails json.Error { .. }
+  }
 }
 
 // Each way to leave out or misspell one member, at any depth.
