@@ -71,11 +71,18 @@ pub fn Schedule.new() -> Schedule { Schedule { cards: Map(), last_run: none, que
 // Reads what `save` wrote. Repeat any sales and reports since then before the next run, which finds
 // out from the ledger about the fees since then.
 pub fn Schedule.restore(saved: Str) -> Schedule fails json.Error {
+  // However a schedule is spelled, it's restored exactly, unless the copy lacks a period.
   claim every schedule: Schedule {
-    if saved == schedule.save() and json.spells(saved, schedule) {
-      succeeds and identical(result, schedule)
+    if json.spells(saved, schedule) and (saved == schedule.save() or has_every_period(saved)) {
+      succeeds
     }
   }
+
+  claim every schedule: Schedule {
+    if json.spells(saved, schedule) and succeeds { identical(result, schedule) }
+  }
+
+  claim if succeeds { saved == result.save() or has_every_period(saved) }
 
   proof maps_go_by_entries()
   restored = json.decode_saved<Schedule>(saved)
@@ -84,6 +91,10 @@ pub fn Schedule.restore(saved: Str) -> Schedule fails json.Error {
   // may only have been reformatted, so it's refused if it lacks one.
   if restored.save() != saved { _ = json.decode<SavedPeriods>(saved) }
   restored
+}
+
+spec fn has_every_period(saved: Str) -> Bool {
+  any periods: SavedPeriods { json.means(json.unmarked(saved), periods) }
 }
 
 // The part of a saved schedule that has a default in Terms, but that a copy mustn't leave out.
