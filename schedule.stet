@@ -39,6 +39,7 @@ pub port type Schedule {
   claim every method {
     if old @last_run is some(earlier) { @last_run is some(later) and later >= earlier }
   }
+  claim every method except [confirm_time, admit_run, next_request] { @last_run == old @last_run }
 
 Schedule is Json { is_saved = true }
 
