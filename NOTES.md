@@ -1,8 +1,8 @@
 # Notes
 
 ## Open questions about the spec
-1. **Should a confirmation be able to move the last run back?** It counts as a run, and the schedule keeps the latest, so it can't. If a first run or a confirmation says 2037 by mistake, no run is refused until 35 days past that. The way back is a copy from before the mistake.
-2. **What should become of a card that was saved with an empty sale date?** It's restored, and is charged as if it had been sold then, which may break rule 2. Its date can't be corrected, but a report of activity on the real date of sale stops the early fees, and refunds those of the period after it.
+1. **Will the ledger keep a closed card?** It has to, for late refunds, and to answer the card's last request. That request is how a schedule finds out that there are no fees it hasn't heard of, and it may come a year after the closing. If the ledger has dropped the card, the request fails and is retried on every run.
+2. **What should become of a card that was already reissued as a new sale?** The two can't be joined, since a replacement is refused if its number is any card's. Closing the lost one as of the reissue stops its fees, but doesn't undo a month that both paid before then, and its refunds still go to the lost number unless the ledger forwards them.
 
 ## Rules that must always hold
 1. If I made a purchase, a reload or a balance check in the dormant period before a fee came due, that fee costs me nothing.
@@ -14,6 +14,9 @@
 7. A run whose clock is more than 35 days past the last run or confirmation moves no money.
 8. Other people's stuck cards can't hold up my refund for good.
 9. Support never tells me that a fee isn't due once it has been sent for collection.
+10. A fee that comes due once my card is closed costs me nothing.
+11. Replacing my card never changes what I pay, and no month is charged twice across its numbers.
+12. A refund reaches the number that holds my balance.
 
 ## Other rules
 - If the balance is less than the fee, that month charges nothing. A card can keep a small balance for good.
@@ -23,10 +26,20 @@
 - If a card is used after a fee came due, the next run cancels the fee. But a charge that was sent before the report, and that reaches the ledger first, stands, even if it's taken out of a reload.
 - Amounts have two decimal places and no currency. A fee is more than zero, and a dormant period is at least one whole month.
 - Issuing a card again with the same terms and time changes nothing. With different ones, it's refused.
-- A report for a card that hasn't been issued is refused, and so is a sale or a report that's dated outside the years 2000 to 9999 in UTC. A saved copy that holds an earlier date still restores.
+- A report for a card that hasn't been issued is refused, and so is a sale or a report that's dated outside the years 2000 to 9999 in UTC. A saved copy that holds an earlier date still restores, and such a card is charged by that date until it's closed.
 - Activity that's dated in the future is accepted, so that a till with a fast clock can't lose it. Nothing is charged until a whole period after that date, however far off it is.
-- A card can't be closed. One that the ledger has dropped, or whose charge it has lost, fails on every run that tries it.
-- From a card's first fee month on, the ledger gets a request for every month, even one that charges nothing.
+- A card that the ledger has dropped, or whose charge it has lost, fails on every run that tries it.
+- From a card's first fee month until it's closed, the ledger gets a request for every month, even one that charges nothing.
+- A closing is for good. If a card is closed twice, the earlier time stands, and that's the date that support gives.
+- A closing is refused for an unknown card, a time outside the years 2000 to 9999, or a time before the sale.
+- A card counts as closed once its closing is reported, even if that's dated in the future. No new charge is sent, and it can't be replaced. A fee that came due before the closing's time, and was already sent, stands if it reaches the ledger first.
+- A closed card still takes reports, and a late one earns its refund. A reload doesn't reopen it.
+- Refunds and retries aside, a closed card gets one request at most for all the months that begin after both the closing's time and its report.
+- If both a closing and activity rule out a fee, support names the closing if that came by the time the fee was due.
+- A replacement isn't activity. Every number that a card has had works in every call but a new sale, and gives the same answers. Requests, failed tries and the list of due cards have the newest one.
+- Repeating a replacement changes nothing, even after a later one or a closing. Otherwise it's refused if the card is unknown or closed, if the old number was already replaced, or if the new one is or was any card's. A sale under a replacement's number is refused.
+- What support reads out shows no number. If the ledger's reason for a failure has one of the card's numbers in it, that reason is left out.
+- A confirmation sets the last run's time, even to an earlier one. A run never moves it back.
 - A month that the balance didn't cover isn't tried again, and the next month is tried as usual.
 - A card's refunds and older months are settled before its current fee, so a failure there holds that fee up. Other cards go on, unless the run is stopped.
 - A run first tries the latest card to fail once more, in case the last run was stopped during its try. Then come the cards that aren't failing, and then the rest, starting with the one that has waited longest.
