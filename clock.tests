@@ -62,6 +62,18 @@ test "after an outage, runs go ahead once the time is confirmed" {
   expect months_charged() == ["2028-05"] and Ledger.balances["ann"] == 22.50
 }
 
+test "a mistaken confirmation can be undone" {
+  sell()
+  run_on("2027-06-01")
+  Fees.confirm_time(moment("2037-06-01"))
+  Fees.confirm_time(moment("2027-06-01"))
+
+  Clock.set("2027-07-07")
+  expect run_due() fails ClockJump(refusal)
+    and refusal == ClockJump { last_run: moment("2027-06-01"), now: moment("2027-07-07") }
+  run_on("2027-07-06")
+}
+
 test "a copy from before runs were remembered believes its first clock" {
   saved = `{"cards":{"ann":{"id":"ann","terms":{"monthly_fee":2.50,"dormant_months":12},`
     + `"sold_at":"2027-01-15T00:00:00.000Z","activities":[],"outcomes":[{"charged":2.50}]}}}`
@@ -138,7 +150,7 @@ test "a run goes ahead just if it's within 35 days of the latest one that did" (
       refusal = start(run.scope)
       if run.scope is :confirmation {
         expect Ledger.post.calls.size == requests
-        latest = max(latest, Clock.now())
+        latest = Clock.now()
       } else if Clock.now() > limit {
         expect refusal == ClockJump { last_run: latest, now: Clock.now() }
         expect Ledger.post.calls.size == requests and Fees.save() == saved

@@ -64,7 +64,7 @@ pub fn run_due() -> List<FailedTry> fails ClockJump uses Clock, Fees, Ledger {
   // A run counts even if nothing is due, and only the schedule refuses one.
   claim before Fees.due_cards(now) { Fees.admit_run(now) returned _ }
   claim fails == (Fees.admit_run failed or run_card failed)
-  claim never uses Fees.confirm_time except [Fees.admit_run, Fees.next_request]
+  claim never uses Fees.confirm_time
 
   now = Clock.now()
   Fees.admit_run(now)
@@ -100,7 +100,7 @@ pub fn run_card(card_id: Str) -> FailedTry? fails Refusal | ClockJump uses Clock
 
   // Only the schedule refuses a run, and a run never vouches for its own clock.
   claim if fails ClockJump { Fees.next_request failed }
-  claim never uses Fees.confirm_time except [Fees.next_request]
+  claim never uses Fees.confirm_time
 
   // It only reports success when nothing is left to do, and no answer was refused.
   claim if succeeds and result is none {

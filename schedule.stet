@@ -7,7 +7,7 @@ part of dormancy
 pub port type Schedule {
   cards: Map<Text, Card>,
 
-  // The latest time at which a run went ahead, or that the issuer confirmed.
+  // The time that the issuer last confirmed, or the latest at which a run has gone ahead since.
   last_run: Moment?,
 
   queue: Queue?,  // There is none until a try has failed.
@@ -28,7 +28,8 @@ pub port type Schedule {
     }
   }
 
-  // Nor is a request that has been sent, or the time of the latest run.
+  // Nor is a request that has been sent, or the time of the latest run, unless the issuer sets
+  // that.
   claim every method {
     every id, card in old @cards {
       if card.last_sent is some(earlier) {
@@ -36,10 +37,12 @@ pub port type Schedule {
       }
     }
   }
-  claim every method {
+  claim every method except [confirm_time] {
     if old @last_run is some(earlier) { @last_run is some(later) and later >= earlier }
   }
-  claim every method except [confirm_time, admit_run, next_request] { @last_run == old @last_run }
+  claim every method except [confirm_time, admit_run, count_run, next_request] {
+    @last_run == old @last_run
+  }
 
 Schedule is Json { is_saved = true }
 
@@ -172,13 +175,13 @@ pub fn Schedule.report(edit self, card_id: Str, kind: ActivityKind, at: Moment) 
 }
 
 // Vouches for the present time, so that runs go ahead again after an outage of more than 35 days.
-// It counts as a run at that time, and sends nothing.
+// It becomes the last run's time even if that was later, so a mistake can be undone. It sends
+// nothing.
 pub fn Schedule.confirm_time(edit self, now: Moment) {
   claim never panics
-  claim @last_run == max(old @last_run else now, now)
-  claim identical(self, Schedule { ..old self, last_run: @last_run })
+  claim identical(self, Schedule { ..old self, last_run: now })
 
-  @last_run = max(@last_run else now, now)
+  @last_run = now
 }
 
 // Counts a run at this time, or refuses it.
@@ -193,14 +196,15 @@ internal fn Schedule.admit_run(edit self, now: Moment) fails ClockJump {
 
   claim identical(self, Schedule { ..old self, last_run: @last_run })
 
-  @check_clock(now)
-  @confirm_time(now)
+  @count_run(now)
 }
 
-fn Schedule.check_clock(self, now: Moment) fails ClockJump {
+fn Schedule.count_run(edit self, now: Moment) fails ClockJump {
   if @last_run is some(last_run) and now - last_run > longest_gap {
     fail ClockJump { last_run, now }
   }
+
+  @last_run = max(@last_run else now, now)
 }
 
 spec fn Schedule.has_jumped(self, now: Moment) -> Bool {
@@ -282,8 +286,7 @@ internal fn Schedule.next_request(edit self, card_id: Str, now: Moment) -> Reque
   }
 
   if not @cards.has(card_id) { fail Refusal.unknown_card }
-  @check_clock(now)
-  @confirm_time(now)
+  @count_run(now)
   @cards[card_id].start_request(now)
 }
 
