@@ -34,7 +34,20 @@ pub type Explanation = explanation.Explanation
 pub type Status = explanation.Status
 
 // The issuer's cards, which all of its tasks and cores can share.
-pub locked port Fees = Schedule
+pub locked port Fees = Schedule {
+  issue,
+  report,
+  confirm_time,
+  admit_run,
+  explain,
+  next_charge,
+  due_cards,
+  end_turn,
+  next_request,
+  settle,
+  note_failure,
+  save,
+}
 
 // The issuer's ledger, which holds the balances.
 pub port Ledger {

@@ -4,7 +4,7 @@
 
 part of dormancy
 
-pub port type Schedule {
+pub type Schedule {
   cards: Map<Text, Card>,
 
   // The time that the issuer last confirmed, or the latest at which a run has gone ahead since.
