@@ -28,6 +28,9 @@ pub type Card {
 
   // The latest month for which a request has gone to the ledger, whether or not it was answered.
   pub readonly last_sent: YearMonth?,
+
+  // The earliest time as of which the card has been closed, which may be in the future.
+  pub readonly closed_at: Moment?,
 }
   claim every outcome in @outcomes { outcome.cost() == 0 or outcome.cost() == @terms.monthly_fee }
   claim @outcomes.is_empty()
@@ -36,12 +39,22 @@ pub type Card {
     @id == old @id and @terms == old @terms and @sold_at == old @sold_at
   }
   claim every method { @outcomes.size >= old @outcomes.size }
+  claim every method except [close] { @closed_at == old @closed_at }
 
 // The lists have no defaults, so that a damaged copy can't be read as a card that was never used.
 pub Card is Json
 
 pub fn Card.new(id: Str, terms: Terms, sold_at: Moment) -> Card {
-  Card { id, terms, sold_at, activities: [], outcomes: [], failed_try: none, last_sent: none }
+  Card {
+    id,
+    terms,
+    sold_at,
+    activities: [],
+    outcomes: [],
+    failed_try: none,
+    last_sent: none,
+    closed_at: none,
+  }
 }
 
 // Reports may come late, out of order or more than once.
@@ -76,6 +89,25 @@ pub spec fn Card.has_kept(self, activity: Activity) -> Bool {
   @activities.any(kept => month_of(kept.at) == month_of(activity.at) and kept.at >= activity.at)
 }
 
+pub fn Card.close(edit self, at: Moment) {
+  claim identical(self, Card { ..old self, closed_at: min(old @closed_at else at, at) })
+
+  @closed_at = min(@closed_at else at, at)
+}
+
+// The first month whose fee comes due at or after the card's closing. It may be past the end of the
+// calendar.
+fn Card.first_closed_month(self) -> Int? {
+  at = try @closed_at
+  month = month_of(at)
+  if at <= year_month(month).first_day().start_of_day() { month } else { month + 1 }
+}
+
+// Whether the card was closed by the time a month's fee came due, which must then cost nothing.
+pub fn Card.was_closed_by(self, month: Int) -> Bool {
+  @first_closed_month() is some(first) and first <= month
+}
+
 // The first month that begins after the card's sale and a whole dormant period.
 pub fn Card.first_fee_month(self) -> Int { month_of(@sold_at) + @terms.dormant_months + 1 }
 
@@ -99,6 +131,10 @@ pub spec fn Card.was_used_in_period(self, month: Int) -> Bool {
   @activities.any(activity => 1 <= month - month_of(activity.at) <= @terms.dormant_months)
 }
 
+pub spec fn Card.must_be_free(self, month: Int) -> Bool {
+  @was_used_in_period(month) or @was_closed_by(month)
+}
+
 // The latest activity from the start of one month until the start of another.
 pub fn Card.latest_activity(self, from: Int, until: Int) -> Activity? {
   claim (result is not none) == @activities.any(activity => from <= month_of(activity.at) < until)
@@ -118,32 +154,37 @@ pub spec fn Card.is_latest(self, latest: Activity, from: Int, until: Int) -> Boo
 // What to do about a fee that has come due. This is asked again for each try, so a retry sees the
 // activity since the last one.
 pub fn Card.action_for(self, month: MonthNumber, now: Moment) -> Action {
-  claim (result is :waive(_)) == @was_used_in_period(month)
+  claim (result is :void) == @was_closed_by(month)
+  claim result.refunds() == @must_be_free(month)
   claim (result is :charge)
-    == (month == month_of(now)
+    == (@closed_at is none
+      and month == month_of(now)
       and @activities.all(activity => month - month_of(activity.at) > @terms.dormant_months))
 
   // The reason that's given, which support staff see, is a true one.
   claim match result {
     :charge => true
+    :stop | :void => @closed_at is not none
     :waive(activity) => @is_latest(activity, month - @terms.dormant_months, month)
     :cancel(activity) => month == month_of(now) and @is_latest(activity, month, month_count)
     :expire => month != month_of(now)
   }
 
+  // This comes before a waiver, which wouldn't end the card's requests.
+  if @was_closed_by(month) { return :void }
   if @activity_in_period(month) is some(activity) { return :waive(activity) }
   if month != month_of(now) { return :expire }
   if @latest_activity(month, month_count) is some(activity) { return :cancel(activity) }
-  :charge
+  if @closed_at is none { :charge } else { :stop }
 }
 
-// A month that was charged although, by a report that came too late, the card had been used. This
-// looks only at the months that follow an activity, so it doesn't slow down as a card ages.
+// A month that was charged although, by a report that came too late, the card had been used or
+// closed. This looks only at the months that follow those, so it doesn't slow down as a card ages.
 fn Card.month_to_refund(self) -> Int? {
   claim (result is not none) == @owes_refund()
   claim if result is some(month) {
     @first_fee_month() <= month < @scheduled_month()
-      and @was_used_in_period(month)
+      and @must_be_free(month)
       and @outcomes[month - @first_fee_month()] is :charged(_)
   }
 
@@ -153,6 +194,11 @@ fn Card.month_to_refund(self) -> Int? {
     for index in max(start, 0)..min(start + @terms.dormant_months, @outcomes.size) {
       if @outcomes[index] is :charged(_) { return first + index }
     }
+  }
+
+  closed = try @first_closed_month()
+  for index in max(closed - first, 0)..@outcomes.size {
+    if @outcomes[index] is :charged(_) { return first + index }
   }
 
   none
@@ -174,14 +220,14 @@ pub fn Card.next_request(self, now: Moment) -> Request? {
     month_number(request.month) == month_of(now) and month_of(now) == @scheduled_month()
   }
 
-  // A fee that's sent after activity in its period is always a waiver.
-  claim if result is some(request) and @was_used_in_period(month_number(request.month)) {
-    request.action is :waive(_)
+  // A fee that's sent after activity in its period, or after the closing, is always refunded.
+  claim if result is some(request) and @must_be_free(month_number(request.month)) {
+    request.action.refunds()
   }
 
   claim if @owes_refund() {
     result is some(request)
-      and request.action is :waive(_)
+      and request.action.refunds()
       and @outcome(month_number(request.month)) is some(:charged(_))
   }
 
@@ -189,7 +235,7 @@ pub fn Card.next_request(self, now: Moment) -> Request? {
   claim (result is none) == (@scheduled_month() > month_of(now) and not @owes_refund())
 
   // A dormant card is charged.
-  claim if @scheduled_month() == month_of(now) and not @owes_refund() {
+  claim if @scheduled_month() == month_of(now) and not @owes_refund() and @closed_at is none {
     if @activities.all(activity => month_of(now) - month_of(activity.at) > @terms.dormant_months) {
       result is some(request) and request.action is :charge
     }
@@ -236,7 +282,7 @@ fn Card.sent_through(self) -> YearMonth? { @last_sent else @failed_try?.month }
 
 pub spec fn Card.owes_refund(self) -> Bool {
   any index in 0..@outcomes.size {
-    @outcomes[index].cost() > 0 and @was_used_in_period(@first_fee_month() + index)
+    @outcomes[index].cost() > 0 and @must_be_free(@first_fee_month() + index)
   }
 }
 
@@ -245,6 +291,7 @@ pub fn Card.accepts(self, request: Request, answer: Outcome) -> Bool {
   @could_request(request)
     and request.allows(answer)
     and @agrees_with(month_number(request.month), answer)
+    and (@closed_at is not none or answer is not :closed | :refunded_on_closing(_))
 }
 
 // Whether the card could have made this request, now or earlier. That's true of all that it makes,

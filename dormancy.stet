@@ -37,6 +37,7 @@ pub type Status = explanation.Status
 pub locked port Fees = Schedule {
   issue,
   report,
+  close,
   confirm_time,
   admit_run,
   explain,

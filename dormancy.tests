@@ -546,6 +546,7 @@ test "refusals and failed tries can be printed" {
   expect "{Refusal.unknown_card}" == "no card has been issued with that id"
   expect "{Refusal.already_issued}" == "that card was issued with other terms, or at another time"
   expect "{Refusal.time_out_of_range}" == "the time is outside the years 2000 to 9999"
+  expect "{Refusal.before_sale}" == "the time is before the card's sale"
 
   (problem, words): (Problem, Str) = each(
     (:timed_out, "the ledger did not answer in time"),

@@ -11,6 +11,7 @@ pub type Status =
   | not_due(Action)  // The month hasn't begun or been sent. Its activity so far calls for this.
   | unconfirmed(Action, FailedTry?)  // The ledger hasn't answered, so it may have charged the fee.
   | refund_owed(Activity, FailedTry?)  // The fee was charged before this activity was reported.
+  | refund_owed_on_closing(FailedTry?)  // The fee was charged before the closing was reported.
   | settled(Outcome)
 
 // It prints as a sentence or two that support staff can read out.
@@ -20,11 +21,12 @@ pub data Explanation {
   sold_at: Moment,
   last_activity: Activity?,  // This is the latest before the month began.
   status: Status,
+  closed_at: Moment? = none,
 }
 
 pub fn explain(card: Card, month: YearMonth, now: Moment) -> Explanation {
   claim result.month == month and result.terms == card.terms and result.sold_at == card.sold_at
-  claim result.status == status(card, month, now)
+  claim result.status == status(card, month, now) and result.closed_at == card.closed_at
   claim match result.last_activity {
     some(last) => card.is_latest(last, 0, month_number(month))
     none => card.activities.all(activity => month_of(activity.at) >= month_number(month))
@@ -36,6 +38,7 @@ pub fn explain(card: Card, month: YearMonth, now: Moment) -> Explanation {
     sold_at: card.sold_at,
     last_activity: card.latest_activity(0, month_number(month)),
     status: status(card, month, now),
+    closed_at: card.closed_at,
   }
 }
 
@@ -54,9 +57,9 @@ fn status(card: Card, month: YearMonth, now: Moment) -> Status {
     == (card.first_fee_month() <= asked and has_come_up and card.outcome(asked) is none)
   claim (result is :not_due(_)) == (asked >= card.scheduled_month() and not has_come_up)
 
-  // A charge is never defended after activity that should have stopped it.
-  claim (result is :refund_owed(_, _))
-    == (card.outcome(asked) is some(:charged(_)) and card.was_used_in_period(asked))
+  // A charge is never defended after activity or a closing that should have stopped it.
+  claim (result is :refund_owed(_, _) | :refund_owed_on_closing(_))
+    == (card.outcome(asked) is some(:charged(_)) and card.must_be_free(asked))
 
   // What's said to come next is what a run would ask for.
   claim match result {
@@ -66,6 +69,7 @@ fn status(card: Card, month: YearMonth, now: Moment) -> Status {
       and failure == card.failed_try
     :refund_owed(activity, failure) =>
       card.action_for(asked, now) == :waive(activity) and failure == card.failed_try
+    :refund_owed_on_closing(failure) => card.was_closed_by(asked) and failure == card.failed_try
     :too_early | :settled(_) => true
   }
 
@@ -86,8 +90,11 @@ fn status(card: Card, month: YearMonth, now: Moment) -> Status {
     }
   }
 
-  if outcome is :charged(_) and card.activity_in_period(number) is some(activity) {
-    return :refund_owed(activity, card.failed_try)
+  if outcome is :charged(_) {
+    if card.was_closed_by(number) { return :refund_owed_on_closing(card.failed_try) }
+    if card.activity_in_period(number) is some(activity) {
+      return :refund_owed(activity, card.failed_try)
+    }
   }
 
   :settled(outcome)
@@ -98,6 +105,7 @@ Explanation is Shown {
     fee = "The {@terms.monthly_fee} fee for {@month}"
     match @status {
       :too_early => "There is no fee for {@month}. {@period()} had not passed since {@sale()}."
+      :not_due(:void) => "There will be no fee for {@month}, because {@closing()}."
       :not_due(action) => "{fee} is not due until {@month.first_day()}. {@plan(action)}"
       :unconfirmed(action, failure) =>
         "{fee} came due, but the ledger has not confirmed whether it was charged. {@plan(action)}"
@@ -105,6 +113,8 @@ Explanation is Shown {
       :refund_owed(activity, failure) =>
         "{fee} was charged, and is being refunded because of {activity}, which was reported late."
           + retry_note(failure)
+      :refund_owed_on_closing(failure) =>
+        "{fee} was charged, and is being refunded because {@closing()}." + retry_note(failure)
       :settled(outcome) => "{fee} {@verdict(outcome)}"
     }
   }
@@ -126,10 +136,12 @@ fn Explanation.verdict(self, outcome: Outcome) -> Text {
     :refunded(_, activity) => "was charged and then refunded, because of {activity}."
     :canceled(activity) => "was not charged, because of {activity}, before it was collected."
     :expired => "was not charged, because it was not collected before the month ended."
+    :closed => "was not charged, because {@closing()}."
+    :refunded_on_closing(_) => "was charged and then refunded, because {@closing()}."
   }
 }
 
-// Only a waiver undoes a charge, so nothing else can promise that the fee won't be paid.
+// Only an action that refunds can promise that the fee won't be paid.
 fn Explanation.plan(self, action: Action) -> Text {
   dropped = "Unless a charge was already sent, it will not be collected"
   match action {
@@ -137,12 +149,22 @@ fn Explanation.plan(self, action: Action) -> Text {
     :waive(activity) => "It is to be waived, because of {activity}."
     :cancel(activity) => "{dropped}, because of {activity}."
     :expire => "{dropped}, because {@month} has ended."
+    :stop => "{dropped}, because {@closing()}."
+    :void => "If it was, it is to be refunded, because {@closing()}."
   }
 }
 
 fn Explanation.period(self) -> Text { "The {@terms.dormant_months}-month dormant period" }
 
 fn Explanation.sale(self) -> Text { "the card's sale on {time.date(@sold_at)}" }
+
+fn Explanation.closing(self) -> Text {
+  if @closed_at is some(at) {
+    "the card was closed on {time.date(at)}"
+  } else {
+    "the card was closed"
+  }
+}
 
 fn retry_note(failure: FailedTry?) -> Text {
   if failure is some(last) { " The last try failed, and will be repeated ({last})." } else { "" }

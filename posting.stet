@@ -15,9 +15,14 @@ pub data Request { card_id: Text, month: YearMonth, fee: Fee, action: Action }
 // through, or may still be on its way.
 pub type Action =
   | charge
-  | waive(Activity)   // The card was used in the dormant period. This also refunds a charge.
+  | waive(Activity)  // The card was used in the dormant period. This also refunds a charge.
   | cancel(Activity)  // The card was used after the fee came due.
-  | expire            // The month has ended.
+  | expire  // The month has ended.
+  | stop  // The card has been closed, as of a time after the fee came due.
+  | void  // The card was closed by the time the fee came due. This also refunds a charge.
+
+// Whether this leaves the month costing nothing, whatever reached the ledger before it.
+internal fn Action.refunds(self) -> Bool { self is :waive(_) | :void }
 
 // How a month's fee was settled. It's final, except that a charge can be refunded.
 pub type Outcome =
@@ -27,6 +32,8 @@ pub type Outcome =
   | refunded(Fee, Activity)
   | canceled(Activity)
   | expired
+  | closed  // A closing stopped the fee. No request is ever made for a later month.
+  | refunded_on_closing(Fee)
 
 // A ledger can store an outcome as JSON.
 pub Outcome is Json { is_saved = true }
@@ -41,7 +48,10 @@ pub fn Outcome.cost(self) -> Money {
 
 // Whether a ledger that holds this outcome for a month could hold the other one later.
 internal fn Outcome.can_become(self, later: Outcome) -> Bool {
-  later == self or (self is :charged(fee) and later is :refunded(refund, _) and refund == fee)
+  later == self
+    or (self is :charged(fee)
+      and later is :refunded(refund, _) | :refunded_on_closing(refund)
+      and refund == fee)
 }
 
 // Decides the request, given the card's balance and the outcome that the ledger already has for
@@ -54,8 +64,8 @@ pub fn Request.apply(self, balance: Money, earlier: Outcome?) -> Posting {
 
   // The outcome accounts for all the money that has moved.
   claim result.outcome.cost() == (earlier?.cost() else 0) - result.balance_change
-  claim if @action is :waive(_) { result.outcome.cost() == 0 }
-  claim if earlier is some(outcome) and @action is not :waive(_) { result.outcome == outcome }
+  claim if @action is :waive(_) | :void { result.outcome.cost() == 0 }
+  claim if earlier is some(outcome) and not @action.refunds() { result.outcome == outcome }
 
   // Its answer is never taken for a bad one. The earlier outcome came from a request for the same
   // fee, and a request to charge it allows every outcome that any of those does.
@@ -72,6 +82,10 @@ pub fn Request.apply(self, balance: Money, earlier: Outcome?) -> Posting {
       return Posting { outcome: :refunded(fee, activity), balance_change: fee }
     }
 
+    if outcome is :charged(fee) and @action is :void {
+      return Posting { outcome: :refunded_on_closing(fee), balance_change: fee }
+    }
+
     return Posting { outcome }
   }
 
@@ -81,6 +95,7 @@ pub fn Request.apply(self, balance: Money, earlier: Outcome?) -> Posting {
     :waive(activity) => Posting { outcome: :waived(activity) }
     :cancel(activity) => Posting { outcome: :canceled(activity) }
     :expire => Posting { outcome: :expired }
+    :stop | :void => Posting { outcome: :closed }
   }
 }
 
@@ -88,10 +103,10 @@ pub fn Request.apply(self, balance: Money, earlier: Outcome?) -> Posting {
 // answer that passes may still contradict an earlier one, which only the schedule can tell.
 pub fn Request.allows(self, outcome: Outcome) -> Bool {
   match outcome {
-    :charged(fee) => fee == @fee and @action is not :waive(_)
-    :refunded(fee, _) => fee == @fee
+    :charged(fee) => fee == @fee and not @action.refunds()
+    :refunded(fee, _) | :refunded_on_closing(fee) => fee == @fee
     :low_balance(balance) => balance < @fee
-    :waived(_) | :canceled(_) | :expired => true
+    :waived(_) | :canceled(_) | :expired | :closed => true
   }
 }
 

@@ -24,6 +24,8 @@ test "a settled month is never charged" {
     :refunded(2.50, purchase),
     :canceled(purchase),
     :expired,
+    :closed,
+    :refunded_on_closing(2.50),
   )
   expect request(:charge).apply(100.00, earlier) == Posting { outcome: earlier }
 }
@@ -35,8 +37,15 @@ test "a waiver refunds a charge once" {
   expect waiver.apply(2.50, refund.outcome) == Posting { outcome: refund.outcome }
 }
 
+test "voiding a fee refunds its charge once" {
+  refund = request(:void).apply(0.00, :charged(2.50))
+  expect refund == Posting { outcome: :refunded_on_closing(2.50), balance_change: 2.50 }
+  expect request(each(:void, :waive(purchase))).apply(2.50, refund.outcome)
+    == Posting { outcome: refund.outcome }
+}
+
 test "a charge that was rightly taken isn't undone" {
-  expect request(each(:cancel(purchase), :expire)).apply(10.00, :charged(2.50))
+  expect request(each(:cancel(purchase), :expire, :stop)).apply(10.00, :charged(2.50))
     == Posting { outcome: :charged(2.50) }
 }
 

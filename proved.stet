@@ -65,7 +65,7 @@ pub fn play(start: Card, month: YearMonth, events: [Event], now: Moment) -> Endi
   claim match explain(result.card, month, now).status {
     :too_early | :not_due(_) => result.taken == 0 and not result.was_sent
     :settled(outcome) => result.taken == outcome.cost()
-    :unconfirmed(_, _) | :refund_owed(_, _) => true
+    :unconfirmed(_, _) | :refund_owed(_, _) | :refund_owed_on_closing(_) => true
   }
 
   // Once a run finds no request waiting, and none was sent later than that, a fee that came due

@@ -28,8 +28,17 @@ pub type Schedule {
     }
   }
 
-  // Nor is a request that has been sent, or the time of the latest run, unless the issuer sets
-  // that.
+  // A closed card is never reopened, and its closing never gets later.
+  claim every method {
+    every id, card in old @cards {
+      if card.closed_at is some(earlier) {
+        @cards[id].closed_at is some(later) and later <= earlier
+      }
+    }
+  }
+
+  // A request that has been sent isn't forgotten, and only the issuer sets the last run's time
+  // back.
   claim every method {
     every id, card in old @cards {
       if card.last_sent is some(earlier) {
@@ -46,7 +55,7 @@ pub type Schedule {
 
 Schedule is Json { is_saved = true }
 
-pub type Refusal = unknown_card | already_issued | time_out_of_range
+pub type Refusal = unknown_card | already_issued | time_out_of_range | before_sale
 
 Refusal is Shown {
   fn text(self) -> Text {
@@ -54,6 +63,7 @@ Refusal is Shown {
       :unknown_card => "no card has been issued with that id"
       :already_issued => "that card was issued with other terms, or at another time"
       :time_out_of_range => "the time is outside the years 2000 to 9999"
+      :before_sale => "the time is before the card's sale"
     }
   }
 }
@@ -174,6 +184,34 @@ pub fn Schedule.report(edit self, card_id: Str, kind: ActivityKind, at: Moment) 
   card.report(Activity { kind, at })
 }
 
+// Closes a card for good. No new charge is sent from now on, and a fee that comes due at or after
+// this time is refunded if it was taken. A closing may come late or more than once, and the
+// earliest time stands.
+pub fn Schedule.close(edit self, card_id: Str, at: Moment) fails Refusal {
+  claim never panics
+  claim succeeds
+    == (is_in_range(at) and (old @cards).get(card_id) is some(card) and card.sold_at <= at)
+  claim if succeeds {
+    @cards[card_id].closed_at == min((old @cards)[card_id].closed_at else at, at)
+  }
+
+  // Nothing else changes.
+  claim if succeeds {
+    @cards[card_id].activities == (old @cards)[card_id].activities
+      and @cards[card_id].outcomes == (old @cards)[card_id].outcomes
+  }
+
+  claim if fails { identical(self, old self) }
+  claim every other: Text {
+    other == card_id or identical(@cards.get(other), (old @cards).get(other))
+  }
+
+  if not is_believable(at) { fail :time_out_of_range }
+  edit card = @cards.get(card_id) else fail :unknown_card
+  if at < card.sold_at { fail :before_sale }
+  card.close(at)
+}
+
 // Vouches for the present time, so that runs go ahead again after an outage of more than 35 days.
 // It becomes the last run's time even if that was later, so a mistake can be undone. It sends
 // nothing.
@@ -222,17 +260,20 @@ pub fn Schedule.explain(self, card_id: Str, month: YearMonth, now: Moment) -> Ex
 }
 
 // The month of the card's next charge, if it stays unused and its balance covers the fee. Returns
-// none if that would be after the year 9999.
+// none if the card is closed, or if that would be after the year 9999.
 pub fn Schedule.next_charge(self, card_id: Str, now: Moment) -> YearMonth? fails Refusal {
   claim succeeds == @cards.has(card_id)
   claim if succeeds {
     match result {
-      some(next) => month_number(next) == @cards[card_id].next_chargeable_month(now)
-      none => @cards[card_id].next_chargeable_month(now) >= month_count
+      some(next) => @cards[card_id].closed_at is none
+        and month_number(next) == @cards[card_id].next_chargeable_month(now)
+      none => @cards[card_id].closed_at is not none
+        or @cards[card_id].next_chargeable_month(now) >= month_count
     }
   }
 
   card = @cards.get(card_id) else fail :unknown_card
+  if card.closed_at is not none { return none }
   year_month(try MonthNumber.of(card.next_chargeable_month(now)))
 }
 

@@ -1,0 +1,185 @@
+// Closing a card, through the package's public names alone.
+
+import ./dormancy { Fault, Fees, Ledger, Money, Outcome, Schedule, moment, month, run_due }
+import ./issuer { run_daily_until, sell, why }
+
+with dormancy
+
+fn close(at: Str) { Fees.close("A1", moment(at)) }
+
+fn charge_february_to_april() {
+  sell()
+  expect run_daily_until("2028-04-10") == 0 and Ledger.balances["A1"] == 17.50
+}
+
+test "a late closing has the fees since then refunded" {
+  charge_february_to_april()
+  close("2028-03-01")
+  for fee_month in ["2028-03", "2028-04"] {
+    expect why(fee_month)
+      == "The 2.50 fee for {fee_month} was charged, and is being refunded because the card was "
+        + "closed on 2028-03-01."
+  }
+
+  expect run_daily_until("2028-04-11") == 0 and Ledger.balances["A1"] == 22.50
+  expect why("2028-02").starts_with("The 2.50 fee for 2028-02 was charged. ")
+  expect why("2028-03")
+    == "The 2.50 fee for 2028-03 was charged and then refunded, because the card was closed on "
+      + "2028-03-01."
+}
+
+test "a fee that came due just before the closing stands" {
+  charge_february_to_april()
+  close(each("2028-03-01T00:00:01Z", "2028-03-01T00:00:00.000001Z"))
+  expect run_daily_until("2028-04-11") == 0 and Ledger.balances["A1"] == 20.00
+}
+
+test "of two closings the earlier stands, and support gives its date" {
+  charge_february_to_april()
+  later = each("2028-03-01T00:00:01Z", "2028-03-20")
+  runs_between = each(false, true)
+  for at in each(["2028-03-01", later], [later, "2028-03-01"]) {
+    close(at)
+    if runs_between { expect run_due().is_empty() }
+  }
+
+  expect run_due().is_empty() and Ledger.balances["A1"] == 22.50
+  expect why("2028-04").ends_with("refunded, because the card was closed on 2028-03-01.")
+}
+
+test "a closing refunds fees that an older copy never heard of" {
+  sell()
+  expect run_daily_until("2028-02-15") == 0
+  saved = Fees.save()
+  expect run_daily_until("2028-04-10") == 0
+  close("2028-03-01")
+
+  with Fees = Schedule.restore(saved) {
+    close("2028-03-01")
+    Fees.confirm_time(Clock.now())
+    for fee_month in ["2028-03", "2028-04"] {
+      expect why(fee_month)
+        == "The 2.50 fee for {fee_month} came due, but the ledger has not confirmed whether it was "
+          + "charged. If it was, it is to be refunded, because the card was closed on 2028-03-01."
+    }
+
+    expect run_due().is_empty() and Ledger.balances["A1"] == 22.50
+    for fee_month in ["2028-03", "2028-04"] {
+      expect why(fee_month).contains("was charged and then refunded, because the card was closed")
+    }
+  }
+}
+
+test "a fee that the ledger never got isn't charged after a closing" {
+  sell()
+  expect run_daily_until("2028-01-31") == 0
+  Ledger.is_down = true
+  expect run_daily_until("2028-02-03") == 3
+  close("2028-02-03")
+  expect why("2028-02").contains(
+    "Unless a charge was already sent, it will not be collected, because the card was closed on "
+      + "2028-02-03."
+  )
+
+  expect run_daily_until("2028-02-04") == 1
+  Ledger.is_down = false
+  expect run_daily_until("2028-04-01") == 0 and Ledger.balances["A1"] == 25.00
+  expect why("2028-02")
+    == "The 2.50 fee for 2028-02 was not charged, because the card was closed on 2028-02-03."
+}
+
+test "a fee that was taken before the closing stands, until a late report" {
+  sell()
+  Ledger.fail_next(:lost_reply)
+  expect run_daily_until("2028-02-01") == 1
+  Ledger.is_down = true
+  expect run_daily_until("2028-02-03") == 2
+  close("2028-02-03")
+
+  Ledger.is_down = false
+  expect run_daily_until(each("2028-02-05", "2028-06-01")) == 0 and Ledger.balances["A1"] == 22.50
+  expect why("2028-02").starts_with("The 2.50 fee for 2028-02 was charged. ")
+
+  Fees.report("A1", :purchase, moment("2027-12-01"))
+  expect run_due().is_empty() and Ledger.balances["A1"] == 25.00
+}
+
+test "a charge that's on its way stands just if it came due and arrives first" {
+  sell()
+  Ledger.fail_next(:held_up)
+  expect run_daily_until("2028-02-01") == 1
+  (at, arrives_first, left): (Str, Bool, Money) = each(
+    ("2028-02-01T00:00:01Z", true, 22.50),
+    ("2028-02-01T00:00:01Z", false, 25.00),
+    ("2028-02-01", true, 25.00),
+    ("2028-02-01", false, 25.00),
+  )
+  close(at)
+  if arrives_first { Ledger.deliver_held() }
+  expect run_due().is_empty()
+  Ledger.deliver_held()
+  expect Ledger.balances["A1"] == left
+}
+
+test "a closing that's dated in the future stops new charges at once" {
+  sell()
+  expect run_daily_until("2028-02-10") == 0
+  close(each("2028-05-20", "9999-12-31T23:59:59Z"))
+  expect Fees.next_charge("A1", Clock.now()) is none
+  expect run_daily_until("2028-07-01") == 0 and Ledger.balances["A1"] == 22.50
+}
+
+test "a closing's refund is retried, and made once" {
+  charge_february_to_april()
+  close("2028-04-01")
+  Ledger.fail_next(each(Fault.all))
+  expect run_due().size == 1 and why("2028-04").contains("The last try failed")
+  expect run_due().is_empty()
+  Ledger.deliver_held()
+  expect Ledger.balances["A1"] == 20.00
+}
+
+test "a closing's refund that the ledger didn't make stays owed" {
+  charge_february_to_april()
+  close("2028-04-01")
+  answer: Outcome = each(:charged(2.50), :closed, :refunded_on_closing(2.49))
+  Ledger.post.answer_next(:posted(answer))
+  expect run_due().map(failure => failure.problem) == [:bad_answer]
+  expect run_due().is_empty() and Ledger.balances["A1"] == 20.00
+}
+
+test "the ledger can't close a card" {
+  sell()
+  answer: Outcome = each(:closed, :refunded_on_closing(2.50))
+  Ledger.post.answer_next(:posted(answer))
+  expect run_daily_until("2028-02-02") == 1 and Ledger.balances["A1"] == 22.50
+}
+
+test "a closing is refused for an unknown card, an impossible time or one before the sale" {
+  sell()
+  saved = Fees.save()
+  expect Fees.close("B1", Clock.now()) fails :unknown_card
+  expect Fees.close(
+    "A1",
+    each(moment("1970-01-01"), moment("9999-12-31") + 24h),
+  ) fails :time_out_of_range
+  expect Fees.close("A1", moment("2027-01-15") - 1us) fails :before_sale
+  expect Fees.save() == saved
+
+  close("2027-01-15")
+  expect why("2028-02")
+    == "There will be no fee for 2028-02, because the card was closed on 2027-01-15."
+}
+
+test "a card that was saved with an empty sale date can be closed as of its real one" {
+  saved = `{"cards":{"A1":{"id":"A1","terms":{"monthly_fee":2.50,"dormant_months":12},`
+    + `"sold_at":"1970-01-01T00:00:00.000Z","activities":[],"outcomes":[]}}}`
+  Ledger.balances["A1"] = 25.00
+  Clock.set("2027-02-01")
+
+  with Fees = Schedule.restore(saved) {
+    expect run_daily_until("2027-03-01") == 0 and Ledger.balances["A1"] == 20.00
+    close("2027-01-15")
+    expect run_daily_until("2027-05-01") == 0 and Ledger.balances["A1"] == 25.00
+  }
+}
