@@ -35,6 +35,8 @@ pub type Card {
   claim every outcome in @outcomes { outcome.cost() == 0 or outcome.cost() == @terms.monthly_fee }
   claim @outcomes.is_empty()
     or month_of(@sold_at) + @terms.dormant_months + @outcomes.size < month_count
+  claim every index in 1..@outcomes.size { @outcomes[index - 1] is not :closed }
+  claim @closed_at is not none or @outcomes.last() is not some(:closed)
   claim every method {
     @id == old @id and @terms == old @terms and @sold_at == old @sold_at
   }
@@ -113,6 +115,11 @@ pub fn Card.first_fee_month(self) -> Int { month_of(@sold_at) + @terms.dormant_m
 
 // The month of the next fee, which may be past the end of the calendar.
 pub fn Card.scheduled_month(self) -> Int { @first_fee_month() + @outcomes.size }
+
+// Whether the card has had its last fee. The ledger only answers `:closed` for a month that it had
+// no outcome for, and a month is only sent once the one before has been answered. So it can't have
+// charged a later month, even one that a schedule restored from an old copy never heard of.
+pub fn Card.has_ended(self) -> Bool { @outcomes.last() is some(:closed) }
 
 pub fn Card.outcome(self, month: MonthNumber) -> Outcome? {
   @outcomes.get(month - @first_fee_month())
@@ -232,7 +239,8 @@ pub fn Card.next_request(self, now: Moment) -> Request? {
   }
 
   // There's work to do until every fee that's due is settled, and every wrong one refunded.
-  claim (result is none) == (@scheduled_month() > month_of(now) and not @owes_refund())
+  claim (result is none)
+    == ((@has_ended() or @scheduled_month() > month_of(now)) and not @owes_refund())
 
   // A dormant card is charged.
   claim if @scheduled_month() == month_of(now) and not @owes_refund() and @closed_at is none {
@@ -242,7 +250,7 @@ pub fn Card.next_request(self, now: Moment) -> Request? {
   }
 
   month = @month_to_refund() else {
-    if @scheduled_month() > month_of(now) { return none }
+    if @has_ended() or @scheduled_month() > month_of(now) { return none }
     @scheduled_month()
   }
 
@@ -291,26 +299,29 @@ pub fn Card.accepts(self, request: Request, answer: Outcome) -> Bool {
   @could_request(request)
     and request.allows(answer)
     and @agrees_with(month_number(request.month), answer)
-    and (@closed_at is not none or answer is not :closed | :refunded_on_closing(_))
 }
 
 // Whether the card could have made this request, now or earlier. That's true of all that it makes,
 // and stays true, but the proofs can't follow a request to the ledger and back.
 pub fn Card.could_request(self, request: Request) -> Bool {
-  request.fee == @terms.monthly_fee
-    and @first_fee_month() <= month_number(request.month) <= @scheduled_month()
+  request.fee == @terms.monthly_fee and @can_settle(month_number(request.month))
 }
 
-// Whether an answer fits what the ledger has said about the month before. When runs overlap,
-// answers can be repeated or arrive out of order, so a charge may follow its own refund.
+fn Card.can_settle(self, month: MonthNumber) -> Bool {
+  @outcome(month) is not none or (month == @scheduled_month() and not @has_ended())
+}
+
+// Whether an answer fits the card, and what the ledger has said about the month before. When runs
+// overlap, answers can be repeated or arrive out of order, so a charge may follow its own refund.
 pub fn Card.agrees_with(self, month: MonthNumber, answer: Outcome) -> Bool {
+  if @closed_at is none and answer is :closed | :refunded_on_closing(_) { return false }
   known = @outcome(month) else return true
   known.can_become(answer) or answer.can_become(known)
 }
 
 // Records the ledger's answer for a month. The only one that replaces another is a refund.
 pub fn Card.settle(edit self, month: MonthNumber, outcome: Outcome) {
-  require @first_fee_month() <= month <= @scheduled_month()
+  require @can_settle(month)
   require outcome.cost() == 0 or outcome.cost() == @terms.monthly_fee
   require @agrees_with(month, outcome)
 

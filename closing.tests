@@ -12,6 +12,54 @@ fn charge_february_to_april() {
   expect run_daily_until("2028-04-10") == 0 and Ledger.balances["A1"] == 17.50
 }
 
+test "a spent card that's closed gets one request, and a reload doesn't reopen it" {
+  sell()
+  expect run_daily_until("2027-03-10") == 0
+  Ledger.balances["A1"] = 0.00
+  Fees.report("A1", :purchase, moment("2027-03-10"))
+  close("2027-03-10")
+
+  expect run_daily_until("2030-12-31") == 0 and Ledger.post.calls.size == 1
+  expect Fees.due_cards(moment("9999-12-31")).is_empty()
+  expect Fees.next_charge("A1", Clock.now()) is none
+  expect why("2029-06") == "There is no fee for 2029-06, because the card was closed on 2027-03-10."
+
+  expect run_daily_until("2031-01-04") == 0
+  Ledger.balances["A1"] += 10.00
+  Fees.report("A1", :reload, moment("2031-01-05"))
+  expect run_daily_until("2032-06-01") == 0
+  expect Ledger.balances["A1"] == 10.00 and Ledger.post.calls.size == 1
+}
+
+test "the months after a closing get one request, even after an outage or a restore" {
+  sell()
+  unused = Fees.save()
+  expect run_daily_until("2028-02-10") == 0
+  close("2028-02-10")
+
+  Clock.set("2029-01-01")
+  Fees.confirm_time(Clock.now())
+  expect run_due().is_empty()
+  with Fees = Schedule.restore(unused) {
+    close("2028-02-10")
+    expect run_daily_until("2029-06-01") == 0
+  }
+
+  expect Ledger.post.calls.map(call => "{call.args.request.month}")
+    == ["2028-02", "2028-03", "2028-02", "2028-03"]
+}
+
+test "a save keeps a closing" {
+  charge_february_to_april()
+  close("2028-03-01")
+  expect run_daily_until(each("2028-04-10", "2028-04-11", "2028-05-01")) == 0
+
+  with Fees = Schedule.restore(Fees.save()) {
+    expect run_daily_until("2028-07-01") == 0 and Ledger.balances["A1"] == 22.50
+    expect Fees.explain("A1", month("2028-06"), Clock.now()).status == :closed
+  }
+}
+
 test "a late closing has the fees since then refunded" {
   charge_february_to_april()
   close("2028-03-01")
@@ -127,6 +175,7 @@ test "a closing that's dated in the future stops new charges at once" {
   close(each("2028-05-20", "9999-12-31T23:59:59Z"))
   expect Fees.next_charge("A1", Clock.now()) is none
   expect run_daily_until("2028-07-01") == 0 and Ledger.balances["A1"] == 22.50
+  expect Ledger.post.calls.size == 2
 }
 
 test "a closing's refund is retried, and made once" {

@@ -290,6 +290,28 @@ test "overlapping runs, reports and lost messages leave each card with the right
   }
 }
 
+test "a closing in the middle of overlapping runs leaves the fee unpaid, and ends the requests" {
+  sell("ann")
+  Clock.set("2028-02-01")
+
+  simulate(() => {
+    _ = tasks.all(
+      () => run_due(),
+      () => run_card("ann"),
+      () => {
+        _ = tasks.sleep(1ms * Sim.below(3))
+        Fees.close("ann", moment("2028-02-01"))
+        run_due()
+      },
+    )
+  })
+
+  run_months("2028-02", "2028-03")
+  expect Ledger.balances["ann"] == 25.00 and Fees.due_cards(moment("2030-01-01")).is_empty()
+  expect Fees.explain("ann", month("2028-02"), Clock.now()).status
+    == :settled(Ledger.outcomes[("ann", month("2028-02"))])
+}
+
 // Writes each request at once, and takes its time over the reply. As soon as it has charged a fee,
 // the purchase that should have stopped it is reported.
 type LaggingReplies { purchase: Activity }

@@ -13,6 +13,7 @@ pub type Status =
   | refund_owed(Activity, FailedTry?)  // The fee was charged before this activity was reported.
   | refund_owed_on_closing(FailedTry?)  // The fee was charged before the closing was reported.
   | settled(Outcome)
+  | closed  // The ledger has confirmed that a closing ended the card's fees before this month.
 
 // It prints as a sentence or two that support staff can read out.
 pub data Explanation {
@@ -46,16 +47,17 @@ fn status(card: Card, month: YearMonth, now: Moment) -> Status {
   spec asked = month_number(month)
   spec start = month.first_day().start_of_day()
   spec has_come_up = asked <= month_of(now) or card.was_sent(asked)
+  spec is_open = asked >= card.scheduled_month() and not card.has_ended()
 
   // Only what the ledger has confirmed is called settled.
   claim if result is :settled(outcome) { card.outcome(asked) == outcome }
   claim (result is :too_early) == (asked < card.first_fee_month())
+  claim (result is :closed) == (card.has_ended() and asked >= card.scheduled_month())
 
   // Once a month has begun or been sent, its fee may have been taken, whether or not the ledger has
   // said so.
-  claim (result is :unconfirmed(_, _))
-    == (card.first_fee_month() <= asked and has_come_up and card.outcome(asked) is none)
-  claim (result is :not_due(_)) == (asked >= card.scheduled_month() and not has_come_up)
+  claim (result is :unconfirmed(_, _)) == (is_open and has_come_up)
+  claim (result is :not_due(_)) == (is_open and not has_come_up)
 
   // A charge is never defended after activity or a closing that should have stopped it.
   claim (result is :refund_owed(_, _) | :refund_owed_on_closing(_))
@@ -70,13 +72,14 @@ fn status(card: Card, month: YearMonth, now: Moment) -> Status {
     :refund_owed(activity, failure) =>
       card.action_for(asked, now) == :waive(activity) and failure == card.failed_try
     :refund_owed_on_closing(failure) => card.was_closed_by(asked) and failure == card.failed_try
-    :too_early | :settled(_) => true
+    :too_early | :settled(_) | :closed => true
   }
 
   number = month_number(month)
   if number < card.first_fee_month() { return :too_early }
 
   outcome = card.outcome(number) else {
+    if card.has_ended() { return :closed }
     if number <= month_of(now) {
       return :unconfirmed(card.action_for(number, now), card.failed_try)
     }
@@ -116,6 +119,7 @@ Explanation is Shown {
       :refund_owed_on_closing(failure) =>
         "{fee} was charged, and is being refunded because {@closing()}." + retry_note(failure)
       :settled(outcome) => "{fee} {@verdict(outcome)}"
+      :closed => "There is no fee for {@month}, because {@closing()}."
     }
   }
 }

@@ -63,7 +63,7 @@ pub fn play(start: Card, month: YearMonth, events: [Event], now: Moment) -> Endi
 
   // Support never says that a fee wasn't taken when it was, or the other way round.
   claim match explain(result.card, month, now).status {
-    :too_early | :not_due(_) => result.taken == 0 and not result.was_sent
+    :too_early | :not_due(_) | :closed => result.taken == 0 and not result.was_sent
     :settled(outcome) => result.taken == outcome.cost()
     :unconfirmed(_, _) | :refund_owed(_, _) | :refund_owed_on_closing(_) => true
   }
