@@ -17,7 +17,16 @@ table Rate | fee: Fee {
 
 type Days = Int where 0 <= it <= 100
 type Period = Int where 1 <= it <= 36
-type Event = nothing | use(ActivityKind) | late_check(Days) | save | restore | deliver_held
+type DaysAgo = Int where -70 <= it <= 200
+
+type Event =
+  | nothing
+  | use(ActivityKind)
+  | late_check(Days)
+  | close(DaysAgo)
+  | save
+  | restore
+  | deliver_held
 
 // Time passes, something happens, and then the fees are run, perhaps with a fault.
 data Step { wait: Days, event: Event, fault: Fault? }
@@ -32,6 +41,18 @@ type Model {
   used_on: List<Date> = [],
   tried: Set<YearMonth> = Set(),
   charged: List<YearMonth> = [],
+  closings: List<Closing> = [],
+}
+
+data Closing { at: Moment, reported_at: Moment }
+
+fn Model.was_closed_before(self, month: YearMonth) -> Bool {
+  @closings.any(closing => closing.at <= month.first_day().start_of_day())
+}
+
+// Whether a month begins after both a closing's time and its report.
+fn Model.is_past_closing(self, month: YearMonth) -> Bool {
+  @closings.any(closing => max(closing.at, closing.reported_at) < month.first_day().start_of_day())
 }
 
 fn Model.period_start(self, month: YearMonth) -> Date {
@@ -46,7 +67,8 @@ fn Model.is_dormant(self, month: YearMonth) -> Bool {
   (@used_on + [@sold_on]).all(date => date < @period_start(month))
 }
 
-fn Model.next_charge(self, after: YearMonth) -> YearMonth {
+fn Model.next_charge(self, after: YearMonth) -> YearMonth? {
+  if not @closings.is_empty() { return none }
   var month = after
   loop {
     month = month.plus_months(1) else panic("these dates are recent")
@@ -55,24 +77,35 @@ fn Model.next_charge(self, after: YearMonth) -> YearMonth {
 }
 
 fn Model.run(edit self, month: YearMonth) {
-  kept = @charged.filter(earlier => not @was_used_before(earlier))
+  kept =
+    @charged.filter(earlier => not @was_used_before(earlier) and not @was_closed_before(earlier))
   @balance += @fee * (@charged.size - kept.size)
   @charged = kept
 
-  if @tried.add(month) and @is_dormant(month) and @balance >= @fee {
+  if @closings.is_empty() and @tried.add(month) and @is_dormant(month) and @balance >= @fee {
     @balance -= @fee
     @charged.push(month)
   }
 }
 
-// The issuer's system, which keeps its reports so that it can repeat them after a restore.
+type Call = report(ActivityKind, Moment) | close(Moment)
+
+fn Call.make(self) {
+  match self {
+    :report(kind, at) => Fees.report("ann", kind, at)
+    :close(at) => Fees.close("ann", at)
+  }
+}
+
+// The issuer's system, which keeps its calls so that it can repeat them after a restore.
 type Issuer {
   model: Model,
   schedule: Text,
   backup: Text,
   last_run: Moment? = none,
   backup_last_run: Moment? = none,
-  reports: List<(ActivityKind, Moment)> = [],
+  calls: List<Call> = [],
+  may_close: Bool,  // Most long histories would otherwise end early.
 }
 
 // Sells the card, and waits until its first fee is near.
@@ -83,13 +116,27 @@ fn Issuer.new(fee: Fee, period: Period) -> Issuer {
   model = Model { fee, period, sold_on: time.date(Clock.now()), balance: 6.00 }
 
   Clock.advance(period * 30 * 24h)
-  Issuer { model, schedule: Fees.save(), backup: Fees.save() }
+  Issuer { model, schedule: Fees.save(), backup: Fees.save(), may_close: each(false, true) }
+}
+
+fn Issuer.call(edit self, call: Call) {
+  call.make()
+  @calls.push(call)
 }
 
 fn Issuer.report(edit self, kind: ActivityKind, at: Moment) {
-  Fees.report("ann", kind, at)
-  @reports.push((kind, at))
+  @call(:report(kind, at))
   @model.used_on.push(time.date(at))
+}
+
+fn Issuer.close(edit self, date: Date) {
+  if date <= @model.sold_on {
+    expect Fees.close("ann", date.start_of_day()) fails :before_sale
+    return
+  }
+
+  @call(:close(date.start_of_day()))
+  @model.closings.push(Closing { at: date.start_of_day(), reported_at: Clock.now() })
 }
 
 fn Issuer.use(edit self, kind: ActivityKind) {
@@ -112,13 +159,14 @@ fn Issuer.take_step(edit self, step: Step) {
       :nothing => {}
       :use(kind) => @use(kind)
       :late_check(days) => @report(:balance_check, Clock.now() - days * 24h)
+      :close(days) => if @may_close { @close(time.date(Clock.now() - days * 24h)) }
       :save => {
         @backup = Fees.save()
         @backup_last_run = @last_run
       }
       :restore => {
         @last_run = @backup_last_run
-        for (kind, at) in @reports { Fees.report("ann", kind, at) }
+        for call in @calls { call.make() }
       }
       :deliver_held => Ledger.deliver_held()
     }
@@ -128,11 +176,16 @@ fn Issuer.take_step(edit self, step: Step) {
       Fees.confirm_time(Clock.now())
     }
 
+    requests = Ledger.post.calls.size
     if step.fault is some(fault) and not Fees.due_cards(Clock.now()).is_empty() {
       Ledger.fail_next(fault)
       expect run_due().size == 1
     } else {
       expect run_due().is_empty()
+    }
+
+    if not @model.closings.is_empty() {
+      expect Ledger.post.calls[requests..].all(call => call.args.request.action is not :charge)
     }
 
     @last_run = Clock.now()
@@ -184,11 +237,18 @@ test "whatever fails, the holder isn't harmed and support is told the truth" (
   for month in issuer.model.sold_on.year_month().through(this_month()) {
     charges = Ledger.movements.filter(moved => moved.month == month and moved.amount < 0)
     expect charges.size <= 1 and charges.all(charge => charge.amount == -rate.fee)
-    if issuer.model.was_used_before(month) { expect cost(month) == 0 }
+    if issuer.model.was_used_before(month) or issuer.model.was_closed_before(month) {
+      expect cost(month) == 0
+    }
 
     told = issuer.explain(month)
     if issuer.model.sold_on >= issuer.model.period_start(month) {
       expect charges.is_empty() and told.status == :too_early
+    } else if told.status is :closed {
+      closed_at = issuer.model.closings.map(closing => closing.at).min() else panic("it's closed")
+      expect charges.is_empty()
+      expect "{told}"
+        == "There is no fee for {month}, because the card was closed on {time.date(closed_at)}."
     } else {
       expect told.status is :settled(outcome) and outcome.cost() == cost(month)
 
@@ -202,6 +262,27 @@ test "whatever fails, the holder isn't harmed and support is told the truth" (
 
       expect "{told}".starts_with("The {rate.fee} fee for {month} {verdict}")
     }
+  }
+}
+
+test "whatever fails, the months after a closing get one request between them" (
+  rate: Rate,
+  period: Period,
+  steps: Steps,
+) {
+  var issuer = Issuer.new(rate.fee, period)
+  for step in steps { issuer.take_step(step) }
+  for _ in 0..3 {
+    issuer.take_step(Step { wait: 100, event: :nothing, fault: none })
+  }
+
+  sent = Ledger.post.calls
+    .map(call => call.args.request.month)
+    .filter(month => issuer.model.is_past_closing(month))
+  repeats = steps.count(step => step.fault is not none or step.event is :restore)
+  expect Set.of(sent).size <= 1 and sent.size <= 1 + repeats
+  if not issuer.model.closings.is_empty() {
+    expect Schedule.restore(issuer.schedule).due_cards(Clock.now() + 3650 * 24h).is_empty()
   }
 }
 
