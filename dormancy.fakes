@@ -17,6 +17,7 @@ pub shared type FakeLedger {
   pub is_down: Bool = false,
   pub readonly outcomes: Map<(Text, YearMonth), Outcome> = Map(),
   pub readonly movements: List<Movement> = [],
+  replaced_by: Map<Text, Text> = Map(),
   faults: Deque<Fault> = Deque(),
   held: List<Request> = [],
 }
@@ -30,18 +31,31 @@ pub fn FakeLedger.deliver_held(edit self) {
   for request in replace(edit @held, []) { _ = @commit(request) }
 }
 
+// Moves a card's balance and outcomes to a new number, where requests for the old one go from then
+// on. Repeating it changes nothing. It doesn't tell `Fees`, so a test can do that before or after.
+pub fn FakeLedger.replace(edit self, old_id: Str, new_id: Str) {
+  if @replaced_by.get(old_id) == new_id { return }
+  if not @balances.has(old_id) or @replaced_by.has(old_id) or @balances.has(new_id) {
+    panic("only a card's newest number can be replaced, and only by one that has no balance yet")
+  }
+
+  @replaced_by[old_id] = new_id
+  @balances[new_id] = replace(edit @balances[old_id], 0)
+  for (card_id, fee_month), outcome in replace(edit @outcomes, Map()) {
+    @outcomes[(if card_id == old_id { new_id } else { card_id }, fee_month)] = outcome
+  }
+}
+
 fn FakeLedger.commit(edit self, request: Request) -> Outcome {
-  key = (request.card_id, request.month)
-  Posting { outcome, balance_change } =
-    request.apply(@balances[request.card_id], @outcomes.get(key))
+  var card_id = request.card_id
+  while @replaced_by.get(card_id) is some(newer) { card_id = newer }
+
+  key = (card_id, request.month)
+  Posting { outcome, balance_change } = request.apply(@balances[card_id], @outcomes.get(key))
   @outcomes[key] = outcome
   if balance_change != 0 {
-    @balances[request.card_id] += balance_change
-    @movements.push(Movement {
-      card_id: request.card_id,
-      month: request.month,
-      amount: balance_change,
-    })
+    @balances[card_id] += balance_change
+    @movements.push(Movement { card_id, month: request.month, amount: balance_change })
   }
 
   outcome

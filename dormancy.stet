@@ -54,7 +54,9 @@ pub locked port Fees = Schedule {
 pub port Ledger {
   // In one transaction, reads the card's balance and any outcome that's stored for the request's
   // card and month, passes them to `request.apply`, and writes the Posting that it returns. Reading
-  // the balance here isn't a balance check, so it mustn't be reported as activity.
+  // the balance here isn't a balance check, so it mustn't be reported as activity. If the card has
+  // been replaced, the balance is its newest number's, and the outcome may be from any of its
+  // numbers.
   post(request: Request) keeps within 30s -> posted(Outcome) | failed(Text)
 }
 
