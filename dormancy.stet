@@ -12,6 +12,7 @@ import time { YearMonth }
 import ./card { Card }
 import ./explanation
 import ./months { MonthNumber, is_on_calendar, month_count, month_number, month_of, year_month }
+import ./numbers { Numbers }
 import ./posting
 import ./queue { Queue }
 import ./terms
@@ -38,6 +39,7 @@ pub locked port Fees = Schedule {
   issue,
   report,
   close,
+  replace,
   confirm_time,
   admit_run,
   explain,
@@ -127,7 +129,7 @@ pub fn run_card(card_id: Str) -> FailedTry? fails Refusal | ClockJump uses Clock
   claim if succeeds and result is some(failure) {
     last Ledger.post(sent) returned _
       and failure.month == sent.month
-      and failure.card_id == card_id
+      and failure.card_id == sent.card_id
       and Fees.note_failure(failure) called
   }
 
@@ -143,7 +145,7 @@ pub fn run_card(card_id: Str) -> FailedTry? fails Refusal | ClockJump uses Clock
       :canceled => :canceled
     }
 
-    failure = FailedTry { card_id, month: request.month, at: Clock.now(), problem }
+    failure = FailedTry { card_id: request.card_id, month: request.month, at: Clock.now(), problem }
     Fees.note_failure(failure)
 
     // A canceled request may never have reached the ledger, so that card keeps its place.

@@ -569,6 +569,9 @@ test "refusals and failed tries can be printed" {
   expect "{Refusal.already_issued}" == "that card was issued with other terms, or at another time"
   expect "{Refusal.time_out_of_range}" == "the time is outside the years 2000 to 9999"
   expect "{Refusal.before_sale}" == "the time is before the card's sale"
+  expect "{Refusal.card_closed}" == "that card has been closed"
+  expect "{Refusal.already_replaced}" == "that number has already been replaced by another"
+  expect "{Refusal.number_in_use}" == "a card has, or once had, that number"
 
   (problem, words): (Problem, Str) = each(
     (:timed_out, "the ledger did not answer in time"),

@@ -5,14 +5,21 @@
 part of dormancy
 
 pub type Schedule {
-  cards: Map<Text, Card>,
+  cards: Map<Text, Card>,  // Each is kept under its first number, as it is in the queue.
 
   // The time that the issuer last confirmed, or the latest at which a run has gone ahead since.
   last_run: Moment?,
 
-  queue: Queue?,  // There is none until a try has failed.
+  queue: Queue?,      // There is none until a try has failed.
+  numbers: Numbers?,  // There is none until a card has been replaced.
 }
   claim every id, card in @cards { card.id == id }
+
+  // A number stands for one card, and only a replacement adds one to a card.
+  claim if @numbers is some(numbers) {
+    every number, place in numbers.places { @cards.has(place.first) and not @cards.has(number) }
+  }
+  claim every method except [replace] { identical(@numbers, old @numbers) }
 
   // A card is never dropped, its sale and terms never change, and its activity isn't forgotten.
   claim every method {
@@ -55,7 +62,14 @@ pub type Schedule {
 
 Schedule is Json { is_saved = true }
 
-pub type Refusal = unknown_card | already_issued | time_out_of_range | before_sale
+pub type Refusal =
+  | unknown_card
+  | already_issued
+  | time_out_of_range
+  | before_sale
+  | card_closed
+  | already_replaced
+  | number_in_use
 
 Refusal is Shown {
   fn text(self) -> Text {
@@ -64,6 +78,9 @@ Refusal is Shown {
       :already_issued => "that card was issued with other terms, or at another time"
       :time_out_of_range => "the time is outside the years 2000 to 9999"
       :before_sale => "the time is before the card's sale"
+      :card_closed => "that card has been closed"
+      :already_replaced => "that number has already been replaced by another"
+      :number_in_use => "a card has, or once had, that number"
     }
   }
 }
@@ -80,7 +97,30 @@ ClockJump is Shown {
   }
 }
 
-pub fn Schedule.new() -> Schedule { Schedule { cards: Map(), last_run: none, queue: none } }
+pub fn Schedule.new() -> Schedule {
+  Schedule { cards: Map(), last_run: none, queue: none, numbers: none }
+}
+
+// The number that a card was sold under, given any that it has had. Any other stands for itself.
+fn Schedule.first_number(self, number: Str) -> Str {
+  if @numbers is some(numbers) and numbers.places.get(number) is some(place) {
+    place.first
+  } else {
+    number
+  }
+}
+
+// The numbers that a card has been given since its sale, in turn.
+fn Schedule.later_numbers(self, first: Str) -> [Text] {
+  if @numbers is some(numbers) and numbers.later.get(first) is some(later) { later } else { [] }
+}
+
+fn Schedule.newest_number(self, first: Str) -> Str { @later_numbers(first).last() else first }
+
+fn Schedule.number_after(self, number: Str) -> Str? { @numbers?.after(number) }
+
+// Whether any card has, or once had, this number.
+fn Schedule.knows(self, number: Str) -> Bool { @cards.has(@first_number(number)) }
 
 // Reads what `save` wrote. Repeat any sales and reports since then before the next run, which finds
 // out from the ledger about the fees since then.
@@ -138,7 +178,7 @@ pub fn Schedule.issue(edit self, card_id: Str, terms: Terms, sold_at: Moment) fa
   }
 
   claim if succeeds { is_in_range(sold_at) }
-  claim if is_in_range(sold_at) and not (old @cards).has(card_id) { succeeds }
+  claim if is_in_range(sold_at) and not (old self).knows(card_id) { succeeds }
   claim every id, card in old @cards { identical(@cards[id], card) }
   claim if succeeds and not (old @cards).has(card_id) {
     @cards[card_id].activities.is_empty() and @cards[card_id].outcomes.is_empty()
@@ -147,6 +187,7 @@ pub fn Schedule.issue(edit self, card_id: Str, terms: Terms, sold_at: Moment) fa
   claim if fails { identical(self, old self) }
 
   if not is_believable(sold_at) { fail :time_out_of_range }
+  if @first_number(card_id) != card_id { fail :number_in_use }
   if @cards.get(card_id) is some(card) {
     if card.terms != terms or card.sold_at != sold_at { fail :already_issued }
     return
@@ -158,29 +199,31 @@ pub fn Schedule.issue(edit self, card_id: Str, terms: Terms, sold_at: Moment) fa
 // Records a purchase, a reload or a balance check, with the time at which it happened. Reports may
 // come late, out of order or more than once.
 pub fn Schedule.report(edit self, card_id: Str, kind: ActivityKind, at: Moment) fails Refusal {
+  spec id = (old self).first_number(card_id)
+
   claim never panics
-  claim succeeds == (is_in_range(at) and (old @cards).has(card_id))
-  claim if succeeds { @cards[card_id].was_used_in(month_of(at)) }
+  claim succeeds == (is_in_range(at) and (old @cards).has(id))
+  claim if succeeds { @cards[id].was_used_in(month_of(at)) }
 
   // Just that activity is recorded, and on that card alone.
   claim if succeeds {
-    @cards[card_id].has_kept(Activity { kind, at }) and every kept in @cards[card_id].activities {
-      kept == Activity { kind, at } or (old @cards)[card_id].activities.has(kept)
+    @cards[id].has_kept(Activity { kind, at }) and every kept in @cards[id].activities {
+      kept == Activity { kind, at } or (old @cards)[id].activities.has(kept)
     }
   }
 
   claim if succeeds {
-    every earlier in (old @cards)[card_id].activities { @cards[card_id].has_kept(earlier) }
+    every earlier in (old @cards)[id].activities { @cards[id].has_kept(earlier) }
   }
 
-  claim if succeeds { @cards[card_id].outcomes == (old @cards)[card_id].outcomes }
+  claim if succeeds { @cards[id].outcomes == (old @cards)[id].outcomes }
   claim if fails { identical(self, old self) }
   claim every other: Text {
-    other == card_id or identical(@cards.get(other), (old @cards).get(other))
+    other == id or identical(@cards.get(other), (old @cards).get(other))
   }
 
   if not is_believable(at) { fail :time_out_of_range }
-  edit card = @cards.get(card_id) else fail :unknown_card
+  edit card = @cards.get(@first_number(card_id)) else fail :unknown_card
   card.report(Activity { kind, at })
 }
 
@@ -188,28 +231,76 @@ pub fn Schedule.report(edit self, card_id: Str, kind: ActivityKind, at: Moment) 
 // this time is refunded if it was taken. A closing may come late or more than once, and the
 // earliest time stands.
 pub fn Schedule.close(edit self, card_id: Str, at: Moment) fails Refusal {
+  spec id = (old self).first_number(card_id)
+
   claim never panics
-  claim succeeds
-    == (is_in_range(at) and (old @cards).get(card_id) is some(card) and card.sold_at <= at)
+  claim succeeds == (is_in_range(at) and (old @cards).get(id) is some(card) and card.sold_at <= at)
   claim if succeeds {
-    @cards[card_id].closed_at == min((old @cards)[card_id].closed_at else at, at)
+    @cards[id].closed_at == min((old @cards)[id].closed_at else at, at)
   }
 
   // Nothing else changes.
   claim if succeeds {
-    @cards[card_id].activities == (old @cards)[card_id].activities
-      and @cards[card_id].outcomes == (old @cards)[card_id].outcomes
+    @cards[id].activities == (old @cards)[id].activities
+      and @cards[id].outcomes == (old @cards)[id].outcomes
   }
 
   claim if fails { identical(self, old self) }
   claim every other: Text {
-    other == card_id or identical(@cards.get(other), (old @cards).get(other))
+    other == id or identical(@cards.get(other), (old @cards).get(other))
   }
 
   if not is_believable(at) { fail :time_out_of_range }
-  edit card = @cards.get(card_id) else fail :unknown_card
+  edit card = @cards.get(@first_number(card_id)) else fail :unknown_card
   if at < card.sold_at { fail :before_sale }
   card.close(at)
+}
+
+// Gives a card a new number. It's still the same card, and its earlier numbers go on working here.
+// The ledger has to move the balance. Repeating the same call changes nothing.
+pub fn Schedule.replace(edit self, old_id: Str, new_id: Str) fails Refusal {
+  spec id = (old self).first_number(old_id)
+  spec is_repeat = (old self).number_after(old_id) == new_id
+
+  claim never panics
+  claim succeeds
+    == (is_repeat
+      or ((old @cards).get(id) is some(card)
+        and card.closed_at is none
+        and (old self).newest_number(id) == old_id
+        and not (old self).knows(new_id)))
+  claim if fails or is_repeat { identical(self, old self) }
+
+  // The new number stands for the same card, and no card's terms, activity or fees change.
+  claim if succeeds {
+    @first_number(new_id) == id and @number_after(old_id) == new_id
+  }
+
+  claim if succeeds and not is_repeat { @newest_number(id) == new_id }
+  claim identical(self, Schedule { ..old self, numbers: @numbers })
+
+  // No other number changes its card, no replacement is forgotten, and other cards keep theirs.
+  claim every other: Text {
+    other == new_id or @first_number(other) == (old self).first_number(other)
+  }
+
+  claim every other: Text {
+    other == old_id or @number_after(other) == (old self).number_after(other)
+  }
+
+  claim every other: Text {
+    other == id or @later_numbers(other) == (old self).later_numbers(other)
+  }
+
+  if @number_after(old_id) == new_id { return }
+  first: Text = @first_number(old_id)
+  card = @cards.get(first) else fail :unknown_card
+  if card.closed_at is not none { fail :card_closed }
+  if @newest_number(first) != old_id { fail :already_replaced }
+  if @knows(new_id) { fail :number_in_use }
+
+  if @numbers is none { @numbers = Numbers.new() }
+  if edit @numbers is some(numbers) { numbers.add(first, new_id) }
 }
 
 // Vouches for the present time, so that runs go ahead again after an outage of more than 35 days.
@@ -252,42 +343,48 @@ spec fn Schedule.has_jumped(self, now: Moment) -> Bool {
 // Says why a card's fee for a month was or wasn't charged. Asking doesn't count as activity.
 pub fn Schedule.explain(self, card_id: Str, month: YearMonth, now: Moment) -> Explanation
     fails Refusal {
-  claim succeeds == @cards.has(card_id)
-  claim if succeeds { result == explanation.explain(@cards[card_id], month, now) }
+  spec id = @first_number(card_id)
 
-  card = @cards.get(card_id) else fail :unknown_card
+  claim succeeds == @cards.has(id)
+  claim if succeeds { result == explanation.explain(@cards[id], month, now) }
+
+  card = @cards.get(@first_number(card_id)) else fail :unknown_card
   explanation.explain(card, month, now)
 }
 
 // The month of the card's next charge, if it stays unused and its balance covers the fee. Returns
 // none if the card is closed, or if that would be after the year 9999.
 pub fn Schedule.next_charge(self, card_id: Str, now: Moment) -> YearMonth? fails Refusal {
-  claim succeeds == @cards.has(card_id)
+  spec id = @first_number(card_id)
+
+  claim succeeds == @cards.has(id)
   claim if succeeds {
     match result {
-      some(next) => @cards[card_id].closed_at is none
-        and month_number(next) == @cards[card_id].next_chargeable_month(now)
-      none => @cards[card_id].closed_at is not none
-        or @cards[card_id].next_chargeable_month(now) >= month_count
+      some(next) =>
+        @cards[id].closed_at is none and month_number(next) == @cards[id].next_chargeable_month(now)
+      none =>
+        @cards[id].closed_at is not none or @cards[id].next_chargeable_month(now) >= month_count
     }
   }
 
-  card = @cards.get(card_id) else fail :unknown_card
+  card = @cards.get(@first_number(card_id)) else fail :unknown_card
   if card.closed_at is not none { return none }
   year_month(try MonthNumber.of(card.next_chargeable_month(now)))
 }
 
-// The ids of the cards that have a fee or a refund to settle, in the order to take them, with
-// those that keep failing last. This looks at every card.
+// The newest numbers of the cards that have a fee or a refund to settle, in the order to take them,
+// with those that keep failing last. This looks at every card.
 pub fn Schedule.due_cards(self, now: Moment) -> List<Text> {
-  claim every id, card in @cards { result.has(id) == (card.next_request(now) is not none) }
+  claim every id, card in @cards {
+    result.has(@newest_number(id)) == (card.next_request(now) is not none)
+  }
 
   var due = List<Text>()
   for id, card in @cards {
-    if card.next_request(now) is not none { due.push(id) }
+    if card.next_request(now) is not none { due.push(@newest_number(id)) }
   }
 
-  if @queue is some(queue) { due.sort_by_int(id => queue.place(id)) }
+  if @queue is some(queue) { due.sort_by_int(id => queue.place(@first_number(id))) }
   due
 }
 
@@ -296,45 +393,54 @@ internal fn Schedule.end_turn(edit self, card_id: Str) {
   claim never panics
   claim identical(self, Schedule { ..old self, queue: @queue })
 
+  first: Text = @first_number(card_id)
   if @queue is none { @queue = Queue.new() }
-  if edit @queue is some(queue) { queue.end_turn(card_id) }
+  if edit @queue is some(queue) { queue.end_turn(first) }
 }
 
 // Returns the card's next request, which counts as sent from then on. Each one has its own reading
 // of the clock, so a jump in the middle of a run is refused too.
 internal fn Schedule.next_request(edit self, card_id: Str, now: Moment) -> Request?
     fails Refusal | ClockJump {
+  spec id = (old self).first_number(card_id)
+
   claim never panics
-  claim succeeds == ((old @cards).has(card_id) and not (old self).has_jumped(now))
-  claim if succeeds { result == (old @cards)[card_id].next_request(now) }
+  claim succeeds == ((old @cards).has(id) and not (old self).has_jumped(now))
+  claim if succeeds {
+    match (old @cards)[id].next_request(now) {
+      some(request) => result == Request { ..request, card_id: @newest_number(id) }
+      none => result is none
+    }
+  }
+
   claim if fails {
     identical(self, old self)
   } else {
     @last_run == max(old @last_run else now, now)
   }
 
-  claim if succeeds and result is some(request) {
-    @cards[card_id].was_sent(month_number(request.month))
-  }
+  claim if succeeds and result is some(request) { @cards[id].was_sent(month_number(request.month)) }
 
   claim if succeeds {
-    @cards[card_id].activities == (old @cards)[card_id].activities
-      and @cards[card_id].outcomes == (old @cards)[card_id].outcomes
+    @cards[id].activities == (old @cards)[id].activities
+      and @cards[id].outcomes == (old @cards)[id].outcomes
   }
 
   claim every other: Text {
-    other == card_id or identical(@cards.get(other), (old @cards).get(other))
+    other == id or identical(@cards.get(other), (old @cards).get(other))
   }
 
-  if not @cards.has(card_id) { fail Refusal.unknown_card }
+  first: Text = @first_number(card_id)
+  if not @cards.has(first) { fail Refusal.unknown_card }
   @count_run(now)
-  @cards[card_id].start_request(now)
+  request = try @cards[first].start_request(now)
+  Request { ..request, card_id: @newest_number(first) }
 }
 
 // Records the ledger's answer to a request from `next_request`. Returns false, and changes nothing,
 // if a ledger that follows `Request.apply` couldn't have given it.
 internal fn Schedule.settle(edit self, request: Request, answer: Outcome) -> Bool fails Refusal {
-  spec id = request.card_id
+  spec id = (old self).first_number(request.card_id)
   spec number = month_number(request.month)
 
   claim never panics
@@ -361,20 +467,21 @@ internal fn Schedule.settle(edit self, request: Request, answer: Outcome) -> Boo
     }
   }
 
-  edit card = @cards.get(request.card_id) else fail :unknown_card
+  first: Text = @first_number(request.card_id)
+  edit card = @cards.get(first) else fail :unknown_card
   if not card.accepts(request, answer) { return false }
   card.settle(month_number(request.month), answer)
-  if edit @queue is some(queue) { queue.forget(request.card_id) }
+  if edit @queue is some(queue) { queue.forget(first) }
   true
 }
 
 internal fn Schedule.note_failure(edit self, failure: FailedTry) fails Refusal {
   claim never panics
-  claim succeeds == (old @cards).has(failure.card_id)
+  claim succeeds == (old self).knows(failure.card_id)
   claim every id, card in old @cards {
     @cards[id].activities == card.activities and @cards[id].outcomes == card.outcomes
   }
 
-  edit card = @cards.get(failure.card_id) else fail :unknown_card
+  edit card = @cards.get(@first_number(failure.card_id)) else fail :unknown_card
   card.note_failure(failure)
 }
