@@ -25,9 +25,15 @@ pub data Explanation {
   closed_at: Moment? = none,
 }
 
-pub fn explain(card: Card, month: YearMonth, now: Moment) -> Explanation {
+pub fn explain(
+  card: Card,
+  month: YearMonth,
+  now: Moment,
+  later_numbers: [Text] = [],
+) -> Explanation {
   claim result.month == month and result.terms == card.terms and result.sold_at == card.sold_at
-  claim result.status == status(card, month, now) and result.closed_at == card.closed_at
+  claim result.status == status(card, month, now, failure_to_show(card, later_numbers))
+    and result.closed_at == card.closed_at
   claim match result.last_activity {
     some(last) => card.is_latest(last, 0, month_number(month))
     none => card.activities.all(activity => month_of(activity.at) >= month_number(month))
@@ -38,12 +44,26 @@ pub fn explain(card: Card, month: YearMonth, now: Moment) -> Explanation {
     terms: card.terms,
     sold_at: card.sold_at,
     last_activity: card.latest_activity(0, month_number(month)),
-    status: status(card, month, now),
+    status: status(card, month, now, failure_to_show(card, later_numbers)),
     closed_at: card.closed_at,
   }
 }
 
-fn status(card: Card, month: YearMonth, now: Moment) -> Status {
+// A card's number is as good as its money, and a ledger may well put one in its reason for failing.
+fn failure_to_show(card: Card, later_numbers: [Text]) -> FailedTry? {
+  failure = try card.failed_try
+  :ledger_failed(reason) = failure.problem else return failure
+  if reason.contains(card.id) or later_numbers.any(number => reason.contains(number)) {
+    FailedTry {
+      ..failure,
+      problem: :ledger_failed("the ledger's reason has the card's number in it"),
+    }
+  } else {
+    failure
+  }
+}
+
+fn status(card: Card, month: YearMonth, now: Moment, failed_try: FailedTry?) -> Status {
   spec asked = month_number(month)
   spec start = month.first_day().start_of_day()
   spec has_come_up = asked <= month_of(now) or card.was_sent(asked)
@@ -68,10 +88,10 @@ fn status(card: Card, month: YearMonth, now: Moment) -> Status {
     :not_due(action) => action is not :expire and action == card.action_for(asked, start)
     :unconfirmed(action, failure) => action
         == card.action_for(asked, if asked <= month_of(now) { now } else { start })
-      and failure == card.failed_try
+      and failure == failed_try
     :refund_owed(activity, failure) =>
-      card.action_for(asked, now) == :waive(activity) and failure == card.failed_try
-    :refund_owed_on_closing(failure) => card.was_closed_by(asked) and failure == card.failed_try
+      card.action_for(asked, now) == :waive(activity) and failure == failed_try
+    :refund_owed_on_closing(failure) => card.was_closed_by(asked) and failure == failed_try
     :too_early | :settled(_) | :closed => true
   }
 
@@ -81,22 +101,18 @@ fn status(card: Card, month: YearMonth, now: Moment) -> Status {
   outcome = card.outcome(number) else {
     if card.has_ended() { return :closed }
     if number <= month_of(now) {
-      return :unconfirmed(card.action_for(number, now), card.failed_try)
+      return :unconfirmed(card.action_for(number, now), failed_try)
     }
 
     // A run's clock may be ahead of the one that support uses.
     action = card.action_for(number, month.first_day().start_of_day())
-    return if card.was_sent(number) {
-      :unconfirmed(action, card.failed_try)
-    } else {
-      :not_due(action)
-    }
+    return if card.was_sent(number) { :unconfirmed(action, failed_try) } else { :not_due(action) }
   }
 
   if outcome is :charged(_) {
-    if card.was_closed_by(number) { return :refund_owed_on_closing(card.failed_try) }
+    if card.was_closed_by(number) { return :refund_owed_on_closing(failed_try) }
     if card.activity_in_period(number) is some(activity) {
-      return :refund_owed(activity, card.failed_try)
+      return :refund_owed(activity, failed_try)
     }
   }
 

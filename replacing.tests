@@ -135,3 +135,29 @@ test "a failing card keeps its place in the queue when it's replaced" {
   expect Fees.due_cards(Clock.now()) == ["B1", "C1", "A3"]
   expect run_due().is_empty() and Fees.due_cards(moment("2028-03-01")) == ["A3", "B1", "C1"]
 }
+
+type Work = fee | late_report | closing
+
+test "support reads out no number, even if the ledger's reason has one" {
+  sell()
+  reissue("A1", "A2")
+  reissue("A2", "A3")
+  expect run_daily_until("2028-02-01") == 0
+  match each(Work.all) {
+    :fee => Clock.set("2028-03-01")
+    :late_report => Fees.report("A1", :purchase, moment("2028-01-20"))
+    :closing => Fees.close("A2", moment("2028-01-20"))
+  }
+
+  reason = "row {each("A1", "A2", "A3")} is locked"
+  Ledger.post.answer_next(:failed(reason))
+  [failure] = run_due() else panic("one try fails")
+  expect failure.problem == :ledger_failed(reason)
+  expect why("{failure.month}").ends_with(": the ledger's reason has the card's number in it).")
+  for fee_month in month("2028-01").through(month("2028-04")) {
+    told = why("{fee_month}")
+    expect ["A1", "A2", "A3"].all(
+      number => not told.contains(number) and why("{fee_month}", number) == told
+    )
+  }
+}
