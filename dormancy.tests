@@ -312,6 +312,33 @@ test "a closing in the middle of overlapping runs leaves the fee unpaid, and end
     == :settled(Ledger.outcomes[("ann", month("2028-02"))])
 }
 
+test "a replacement in the middle of overlapping runs charges and refunds the fee once" {
+  sell("ann")
+  Clock.set("2028-02-01")
+  was_used = each(false, true)
+
+  simulate(() => {
+    _ = tasks.all(
+      () => run_due(),
+      () => run_card("ann"),
+      () => {
+        _ = tasks.sleep(1ms * Sim.below(3))
+        Fees.replace("ann", "ann 2")
+        if was_used { Fees.report("ann", :purchase, moment("2028-01-31")) }
+        run_card("ann 2")
+      },
+      () => {
+        _ = tasks.sleep(1ms * Sim.below(3))
+        Ledger.replace("ann", "ann 2")
+      },
+    )
+  })
+
+  left: Money = if was_used { 25.00 } else { 22.50 }
+  expect run_due().is_empty() and Ledger.balances.values() == [0.00, left]
+  expect Ledger.movements.count(moved => moved.amount < 0) <= 1
+}
+
 // Writes each request at once, and takes its time over the reply. As soon as it has charged a fee,
 // the purchase that should have stopped it is reported.
 type LaggingReplies { purchase: Activity }

@@ -24,6 +24,7 @@ type Event =
   | use(ActivityKind)
   | late_check(Days)
   | close(DaysAgo)
+  | replace(Bool)  // This is false if only the ledger hears of it for now.
   | save
   | restore
   | deliver_held
@@ -32,7 +33,8 @@ type Event =
 data Step { wait: Days, event: Event, fault: Fault? }
 type Steps = List<Step> where it.size <= 30
 
-// The rules as NOTES.md words them, by dates, with no schedule and no ledger.
+// The rules as NOTES.md words them, by dates, with no schedule and no ledger. It's never told of a
+// replacement, which mustn't change what the holder pays.
 type Model {
   fee: Fee,
   period: Period,
@@ -88,12 +90,13 @@ fn Model.run(edit self, month: YearMonth) {
   }
 }
 
-type Call = report(ActivityKind, Moment) | close(Moment)
+type Call = report(Text, ActivityKind, Moment) | close(Text, Moment) | replace(Text, Text)
 
 fn Call.make(self) {
   match self {
-    :report(kind, at) => Fees.report("ann", kind, at)
-    :close(at) => Fees.close("ann", at)
+    :report(number, kind, at) => Fees.report(number, kind, at)
+    :close(number, at) => Fees.close(number, at)
+    :replace(old_id, new_id) => Fees.replace(old_id, new_id)
   }
 }
 
@@ -105,6 +108,8 @@ type Issuer {
   last_run: Moment? = none,
   backup_last_run: Moment? = none,
   calls: List<Call> = [],
+  numbers: List<Text> = ["ann"],
+  known: Size = 1,  // How many of those the schedule has been told of.
   may_close: Bool,  // Most long histories would otherwise end early.
 }
 
@@ -124,8 +129,30 @@ fn Issuer.call(edit self, call: Call) {
   @calls.push(call)
 }
 
+// Goes round the numbers that the schedule knows.
+fn Issuer.any_number(self) -> Text { @numbers[@calls.size % @known] }
+
+fn Issuer.newest(self) -> Text { @numbers[@numbers.size - 1] }
+
+fn Issuer.replace(edit self) {
+  new_id = "ann {@numbers.size}"
+  if @model.closings.is_empty() {
+    Ledger.replace(@newest(), new_id)
+    @numbers.push(new_id)
+  } else {
+    expect Fees.replace(@newest(), new_id) fails :card_closed
+  }
+}
+
+fn Issuer.report_replacements(edit self) {
+  while @known < @numbers.size {
+    @call(:replace(@numbers[@known - 1], @numbers[@known]))
+    @known += 1
+  }
+}
+
 fn Issuer.report(edit self, kind: ActivityKind, at: Moment) {
-  @call(:report(kind, at))
+  @call(:report(@any_number(), kind, at))
   @model.used_on.push(time.date(at))
 }
 
@@ -135,18 +162,19 @@ fn Issuer.close(edit self, date: Date) {
     return
   }
 
-  @call(:close(date.start_of_day()))
+  @report_replacements()
+  @call(:close(@any_number(), date.start_of_day()))
   @model.closings.push(Closing { at: date.start_of_day(), reported_at: Clock.now() })
 }
 
 fn Issuer.use(edit self, kind: ActivityKind) {
   change: Money = match kind {
-    :purchase => -min(Ledger.balances["ann"], 1.00)
+    :purchase => -min(Ledger.balances[@newest()], 1.00)
     :reload => 5.00
     :balance_check => 0
   }
 
-  Ledger.balances["ann"] += change
+  Ledger.balances[@newest()] += change
   @model.balance += change
   @report(kind, Clock.now())
 }
@@ -160,6 +188,10 @@ fn Issuer.take_step(edit self, step: Step) {
       :use(kind) => @use(kind)
       :late_check(days) => @report(:balance_check, Clock.now() - days * 24h)
       :close(days) => if @may_close { @close(time.date(Clock.now() - days * 24h)) }
+      :replace(is_reported) => {
+        @replace()
+        if is_reported { @report_replacements() }
+      }
       :save => {
         @backup = Fees.save()
         @backup_last_run = @last_run
@@ -184,9 +216,12 @@ fn Issuer.take_step(edit self, step: Step) {
       expect run_due().is_empty()
     }
 
-    if not @model.closings.is_empty() {
-      expect Ledger.post.calls[requests..].all(call => call.args.request.action is not :charge)
+    for call in Ledger.post.calls[requests..] {
+      expect call.args.request.card_id == @numbers[@known - 1]
+      expect call.args.request.action is not :charge or @model.closings.is_empty()
     }
+
+    expect Ledger.balances.all((number, balance) => number == @newest() or balance == 0)
 
     @last_run = Clock.now()
     @schedule = Fees.save()
@@ -194,7 +229,7 @@ fn Issuer.take_step(edit self, step: Step) {
 }
 
 fn Issuer.explain(self, month: YearMonth) -> Explanation {
-  Schedule.restore(@schedule).explain("ann", month, Clock.now())
+  Schedule.restore(@schedule).explain(@any_number(), month, Clock.now())
 }
 
 fn this_month() -> YearMonth { time.date(Clock.now()).year_month() }
@@ -213,9 +248,9 @@ test "with a working ledger, the fees are exactly the model's" (
     issuer.take_step(Step { ..step, fault: none })
     issuer.model.run(this_month())
 
-    expect Ledger.balances["ann"] == issuer.model.balance
+    expect Ledger.balances[issuer.newest()] == issuer.model.balance
     for month in issuer.model.charged { expect cost(month) == rate.fee }
-    expect Schedule.restore(issuer.schedule).next_charge("ann", Clock.now())
+    expect Schedule.restore(issuer.schedule).next_charge(issuer.any_number(), Clock.now())
       == issuer.model.next_charge(this_month())
   }
 }
@@ -228,7 +263,7 @@ test "whatever fails, the holder isn't harmed and support is told the truth" (
   var issuer = Issuer.new(rate.fee, period)
   for step in steps {
     issuer.take_step(step)
-    expect Ledger.balances["ann"] >= 0
+    expect Ledger.balances[issuer.newest()] >= 0
   }
 
   issuer.take_step(Step { wait: 0, event: :nothing, fault: none })
