@@ -496,7 +496,15 @@ test "a reordered copy keeps each card's period, and is refused without one" {
 
 type Period = Int where 1 <= it <= 48
 type Progress = unsent | in_flight | failed | charged
-data DrawnCard { fee: Fee, period: Period, used: ActivityKind?, progress: Progress }
+
+data DrawnCard {
+  fee: Fee,
+  period: Period,
+  used: ActivityKind?,
+  progress: Progress,
+  is_replaced: Bool,
+  is_closed: Bool,
+}
 
 fn schedule_of(cards: Map<Text, DrawnCard>) -> Schedule {
   var schedule = Schedule.new()
@@ -514,6 +522,11 @@ fn schedule_of(cards: Map<Text, DrawnCard>) -> Schedule {
     }
 
     if drawn.used is some(kind) { schedule.report(card_id, kind, Clock.now()) }
+    if drawn.is_replaced and not cards.has("{card_id} 2") {
+      schedule.replace(card_id, "{card_id} 2")
+    }
+
+    if drawn.is_closed { schedule.close(card_id, Clock.now()) }
   }
 
   schedule
@@ -573,6 +586,10 @@ test "a restore makes up nothing that its copy lacks, and drops nothing that it 
   run_months("2029-04", "2029-04")
   Ledger.fail_next(:refused)
   expect run_on("2029-05-01").size == 1
+  if each(false, true) {
+    Fees.replace("ann", "ann 2")
+    Fees.close("ann", Clock.now())
+  }
 
   var refused = 0
   for damaged in damaged_copies(json.decode<json.Tree>(Fees.save())) {
@@ -585,6 +602,46 @@ test "a restore makes up nothing that its copy lacks, and drops nothing that it 
   }
 
   expect refused > 0
+}
+
+test "a copy whose numbers or closing don't match its cards is refused" {
+  sell("ann")
+  sell("bo")
+  Fees.replace("ann", "cy")
+  Fees.close("bo", Clock.now())
+  Ledger.replace("ann", "cy")
+  run_months("2028-02", "2028-02")
+  saved = Fees.save()
+  damaged: Text = each(
+    saved.replace(`"cy"`, `"bo"`),
+    saved.replace(`["cy"]`, `[]`),
+    saved.replace(`["cy"]`, `["cy","cy"]`),
+    saved.replace(`"first":"ann"`, `"first":"bo"`),
+    saved.replace(`"first":"ann"`, `"first":"di"`).replace(`"ann":["cy"]`, `"di":["cy"]`),
+    saved.replace(`["closed"]`, `["closed","expired"]`),
+    saved.replace(`,"closed_at":"2027-01-15T00:00:00.000Z"`, ""),
+  )
+  expect Schedule.restore(damaged) fails json.Error { .. }
+}
+
+test "outcomes that were stored before cards could be closed still load" {
+  used = Activity { kind: :reload, at: moment("2028-01-31") }
+  activity = `{"kind":"reload","at":"2028-01-31T00:00:00.000Z"}`
+  stored = `[{"charged":2.50},{"low_balance":1.00},{"waived":`
+    + activity
+    + `},{"refunded":[2.50,`
+    + activity
+    + `]},{"canceled":`
+    + activity
+    + `},"expired"]`
+  expect json.decode<List<Outcome>>(stored) == [
+    :charged(2.50),
+    :low_balance(1.00),
+    :waived(used),
+    :refunded(2.50, used),
+    :canceled(used),
+    :expired,
+  ]
 }
 
 test "a ledger can store an outcome as JSON" (outcome: Outcome) {
