@@ -35,22 +35,7 @@ pub type Explanation = explanation.Explanation
 pub type Status = explanation.Status
 
 // The issuer's cards, which all of its tasks and cores can share.
-pub locked port Fees = Schedule {
-  issue,
-  report,
-  close,
-  replace,
-  confirm_time,
-  admit_run,
-  explain,
-  next_charge,
-  due_cards,
-  end_turn,
-  next_request,
-  settle,
-  note_failure,
-  save,
-}
+pub locked port Fees = Schedule
 
 // The issuer's ledger, which holds the balances.
 pub port Ledger {

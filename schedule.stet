@@ -4,7 +4,7 @@
 
 part of dormancy
 
-pub type Schedule {
+pub port type Schedule {
   cards: Map<Text, Card>,  // Each is kept under its first number, as it is in the queue.
 
   // The time that the issuer last confirmed, or the latest at which a run has gone ahead since.
