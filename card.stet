@@ -203,6 +203,10 @@ fn Card.month_to_refund(self) -> Int? {
     }
   }
 
+  prove every index in 0..@outcomes.size {
+    @outcomes[index].cost() == 0 or not @was_used_in_period(first + index)
+  }
+
   closed = try @first_closed_month()
   for index in max(closed - first, 0)..@outcomes.size {
     if @outcomes[index] is :charged(_) { return first + index }

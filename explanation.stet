@@ -49,15 +49,25 @@ pub fn explain(
   }
 }
 
+const hidden_reason = "the ledger's reason has the card's number in it"
+
 // A card's number is as good as its money, and a ledger may well put one in its reason for failing.
 fn failure_to_show(card: Card, later_numbers: [Text]) -> FailedTry? {
+  spec numbers = [card.id] + later_numbers
+
+  claim result
+    == if card.failed_try is some(failure)
+        and failure.problem is :ledger_failed(reason)
+        and numbers.any(number => reason.contains(number)) {
+          FailedTry { ..failure, problem: :ledger_failed(hidden_reason) }
+        } else {
+          card.failed_try
+        }
+
   failure = try card.failed_try
   :ledger_failed(reason) = failure.problem else return failure
   if reason.contains(card.id) or later_numbers.any(number => reason.contains(number)) {
-    FailedTry {
-      ..failure,
-      problem: :ledger_failed("the ledger's reason has the card's number in it"),
-    }
+    FailedTry { ..failure, problem: :ledger_failed(hidden_reason) }
   } else {
     failure
   }

@@ -11,16 +11,16 @@ import ./terms { Activity, Fee, Money }
 pub data Delivery { request: Request, balance: Money }
 
 // Returns the change that one month's requests make to a balance, in all. Whatever their number and
-// order, they take the fee once or not at all, and nothing if one of them is a waiver.
+// order, they take the fee once or not at all, and nothing if one of them waives or voids it.
 pub fn total_change(fee: Fee, deliveries: [Delivery]) -> Money {
   require deliveries.all(delivery => delivery.request.fee == fee)
 
   claim result == 0 or result == -fee
-  claim if deliveries.any(delivery => delivery.request.action is :waive(_)) { result == 0 }
+  claim if deliveries.any(delivery => delivery.request.action is :waive(_) | :void) { result == 0 }
   claim if deliveries.first() is some(first)
       and first.request.action is :charge
       and fee <= first.balance {
-    result == -fee or deliveries.any(delivery => delivery.request.action is :waive(_))
+    result == -fee or deliveries.any(delivery => delivery.request.action is :waive(_) | :void)
   }
 
   var outcome: Outcome? = none, total: Money = 0
@@ -40,6 +40,7 @@ pub fn total_change(fee: Fee, deliveries: [Delivery]) -> Money {
 // so each may be lost, repeated or overtaken.
 pub type Event =
   | report(Activity)
+  | close(Moment)
   | send(Moment)          // A run asks for the card's next request.
   | deliver(Size, Money)  // A request reaches the ledger, where the card has this balance.
   | reply(Size)           // An answer reaches the schedule.
@@ -69,8 +70,8 @@ pub fn play(start: Card, month: YearMonth, events: [Event], now: Moment) -> Endi
   }
 
   // Once a run finds no request waiting, and none was sent later than that, a fee that came due
-  // after activity has cost nothing.
-  claim if result.card.next_request(now) is none and result.card.was_used_in_period(number) {
+  // after activity or a closing has cost nothing.
+  claim if result.card.next_request(now) is none and result.card.must_be_free(number) {
     result.taken == 0 or events.any(event => event is :send(at) and at > now)
   }
 
@@ -79,7 +80,7 @@ pub fn play(start: Card, month: YearMonth, events: [Event], now: Moment) -> Endi
   for event in events {
     invariant not has_refused and taken == (held?.cost() else 0)
 
-    // The ledger has only heard of a month that has come up, and only refunded after activity.
+    // The ledger has only heard of a month that has come up, and only refunded what had to be.
     invariant every request in sent {
       request.month == month
         and card.could_request(request)
@@ -88,13 +89,15 @@ pub fn play(start: Card, month: YearMonth, events: [Event], now: Moment) -> Endi
         and (number <= month_of(now)
           or card.outcome(number) is not none
           or events.any(sending => sending is :send(at) and at > now))
-        and (request.action is not :waive(_) or card.was_used_in_period(number))
+        and (not request.action.refunds() or card.must_be_free(number))
+        and (request.action is not :stop | :void or card.closed_at is not none)
     }
 
     invariant if held is some(outcome) {
       sent.size > 0
         and Request { ..sent[0], action: :charge }.allows(outcome)
-        and (outcome is not :refunded(_, _) or card.was_used_in_period(number))
+        and (outcome is not :refunded(_, _) | :refunded_on_closing(_) or card.must_be_free(number))
+        and (outcome is not :closed | :refunded_on_closing(_) or card.closed_at is not none)
     }
 
     // Each answer, and so the card's record, is what the ledger holds or once held.
@@ -111,6 +114,7 @@ pub fn play(start: Card, month: YearMonth, events: [Event], now: Moment) -> Endi
 
     match event {
       :report(activity) => card.report(activity)
+      :close(at) => card.close(at)
       :send(at) => if card.start_request(at) is some(request) and request.month == month {
         sent.push(request)
       }
@@ -161,6 +165,7 @@ pub proof fn months_agree_with_dates(card: Card, month: YearMonth) {
 
   claim month_of(due_at) == month_number(month)
   claim (month_number(month) >= card.first_fee_month()) == has_passed(period, card.sold_at, due_at)
+  claim card.was_closed_by(month_number(month)) == (card.closed_at is some(at) and at <= due_at)
   claim card.was_used_in_period(month_number(month)) == card.activities.any(
     activity => time.date(activity.at) < month.first_day()
       and not has_passed(period, activity.at, due_at)

@@ -115,7 +115,11 @@ fn Schedule.later_numbers(self, first: Str) -> [Text] {
   if @numbers is some(numbers) and numbers.later.get(first) is some(later) { later } else { [] }
 }
 
-fn Schedule.newest_number(self, first: Str) -> Str { @later_numbers(first).last() else first }
+fn Schedule.newest_number(self, first: Str) -> Str {
+  claim if @cards.has(first) { @first_number(result) == first }
+
+  @later_numbers(first).last() else first
+}
 
 fn Schedule.number_after(self, number: Str) -> Str? { @numbers?.after(number) }
 
@@ -381,8 +385,17 @@ pub fn Schedule.due_cards(self, now: Moment) -> List<Text> {
     result.has(@newest_number(id)) == (card.next_request(now) is not none)
   }
 
+  // Each card is listed once at most, and by no other number.
+  claim every number in result {
+    @knows(number)
+      and number == @newest_number(@first_number(number))
+      and result.count(other => other == number) == 1
+  }
+
   var due = List<Text>()
   for id, card in @cards {
+    invariant every number in due { not _rest.has(@first_number(number)) }
+
     if card.next_request(now) is not none { due.push(@newest_number(id)) }
   }
 
