@@ -141,16 +141,117 @@ pub fn play(start: Card, month: YearMonth, events: [Event], now: Moment) -> Endi
   Ending { card, taken, was_sent: sent.size > 0, has_refused }
 }
 
+// Something that can happen to a card, or to its fee for any month.
+pub type Step =
+  | report(Activity)
+  | close(Moment)
+  | send(Moment)
+  | deliver(Size, Money)
+  | reply(Size)
+  | save
+  // The card goes back to any earlier copy, and forgets all that has happened since.
+  | restore(Size)
+
+pub data History { card: Card, held: Map<Int, Outcome> }
+
+// Plays out all of a new card's months, up to `now`. Returns the card, and the outcome that the
+// ledger holds for each month.
+pub fn play_with_restores(start: Card, steps: [Step], now: Moment) -> History {
+  spec first = start.first_fee_month()
+
+  require start.outcomes.is_empty()
+  require steps.all(step => step is not :send(at) or at <= now)
+
+  // A card that has had its last request hasn't missed a later fee, whichever copy it came from.
+  claim if result.card.has_ended() {
+    every month, _ in result.held { month < result.card.scheduled_month() }
+  }
+
+  // Once it has nothing due, each fee that its closing or its activity rules out has cost nothing.
+  claim if result.card.next_request(now) is none {
+    every month, outcome in result.held {
+      outcome.cost() == 0 or not result.card.must_be_free(month)
+    }
+  }
+
+  var card = copy start, copies = List<Card>(), held = Map<Int, Outcome>()
+  var sent = List<Request>(), replies = List<Reply>()
+  for step in steps {
+    invariant card.first_fee_month() == first and agrees(card, held)
+    invariant every saved in copies { saved.first_fee_month() == first and agrees(saved, held) }
+    invariant every request in sent { is_reached(month_number(request.month), first, held, now) }
+    invariant every month, _ in held { is_reached(month, first, held, now) }
+    invariant every reply in replies {
+      held.get(month_number(reply.request.month)) is some(outcome)
+        and reply.answer.can_become(outcome)
+    }
+
+    match step {
+      :report(activity) => card.report(activity)
+      :close(at) => card.close(at)
+      :send(at) => if card.start_request(at) is some(request) { sent.push(request) }
+      :deliver(index, balance) => if sent.get(index) is some(request) {
+        month = month_number(request.month)
+        answer = request.apply(balance, held.get(month)).outcome
+        held[month] = answer
+        replies.push(Reply { request, answer })
+      }
+      :reply(index) => if replies.get(index) is some(reply)
+          and card.accepts(reply.request, reply.answer) {
+        card.settle(month_number(reply.request.month), reply.answer)
+      }
+      :save => copies.push(card)
+      :restore(index) => if copies.get(index) is some(saved) { card = saved }
+    }
+  }
+
+  History { card, held }
+}
+
+// Whether each of a card's outcomes is what the ledger holds or once held.
+spec fn agrees(card: Card, held: Map<Int, Outcome>) -> Bool {
+  every month in card.first_fee_month()..card.scheduled_month() {
+    held.get(month) is some(outcome)
+      and card.outcomes[month - card.first_fee_month()].can_become(outcome)
+  }
+}
+
+// Whether a month has begun, and the ledger has settled each earlier one without ending the fees.
+spec fn is_reached(month: Int, first: Int, held: Map<Int, Outcome>, now: Moment) -> Bool {
+  first <= month <= month_of(now) and every earlier in first..month {
+    held.get(earlier) is some(outcome) and outcome is not :closed
+  }
+}
+
+// Makes a closed card's next request. If the ledger has nothing for that month, which begins after
+// the closing, its one answer leaves the card with no request to make, now or later.
+pub fn close_out(take card: Card, now: Moment, balance: Money) -> Card {
+  require card.was_closed_by(card.scheduled_month())
+
+  claim if not (old card).owes_refund() and (old card).next_request(now) is not none {
+    every later: Moment { result.next_request(later) is none }
+  }
+
+  if card.start_request(now) is some(request) {
+    answer = request.apply(balance, none).outcome
+    if card.accepts(request, answer) { card.settle(month_number(request.month), answer) }
+  }
+
+  card
+}
+
 // Whether a whole period of calendar months has passed. This counts by dates, as a holder would,
 // and shares nothing with the code's month numbers.
 spec fn has_passed(months: Int, since: Moment, now: Moment) -> Bool {
   time.date(since).plus_months(months) is some(last_day) and last_day < time.date(now)
 }
 
-// No charge is requested until the disclosed period has passed since the sale and every activity.
+// No charge is requested until the disclosed period has passed since the sale and every activity,
+// or once the card has been closed.
 pub proof fn a_charge_waits_for_the_whole_period(card: Card, now: Moment) {
   require card.next_request(now) is some(request) and request.action is :charge
 
+  claim card.closed_at is none
   claim has_passed(card.terms.dormant_months, card.sold_at, now)
   claim every activity in card.activities {
     has_passed(card.terms.dormant_months, activity.at, now)

@@ -14,3 +14,16 @@ test "a played month can be charged, and then refunded" {
   refunded = play(card, month("2028-02"), charge + refund, now)
   expect refunded.taken == 0 and refunded.card.outcomes == [:refunded(2.50, late)]
 }
+
+test "a played card can be charged, restored, closed and refunded" {
+  card = Card.new("ann", Terms { monthly_fee: 2.50 }, moment("2027-01-15"))
+  now = moment("2028-03-01")
+  february: List<Step> = [:save, :send(moment("2028-02-01")), :deliver(0, 25.00), :reply(0)]
+  closing: List<Step> = [:restore(0), :close(moment("2028-01-01"))]
+  refund: List<Step> = [:send(now), :deliver(1, 22.50), :reply(1)]
+  played = play_with_restores(card, february + closing + refund, now)
+  expect played.held.values() == [:refunded_on_closing(2.50)]
+
+  ended = close_out(played.card, now, 25.00)
+  expect ended.outcomes == [:refunded_on_closing(2.50), :closed]
+}
