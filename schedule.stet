@@ -445,11 +445,11 @@ internal fn Schedule.next_request(edit self, card_id: Str, now: Moment) -> Reque
     other == id or identical(@cards.get(other), (old @cards).get(other))
   }
 
-  first: Text = @first_number(card_id)
-  if not @cards.has(first) { fail Refusal.unknown_card }
+  if not @knows(card_id) { fail Refusal.unknown_card }
   @count_run(now)
-  request = try @cards[first].start_request(now)
-  Request { ..request, card_id: @newest_number(first) }
+  var request = try @cards[@first_number(card_id)].start_request(now)
+  if @later_numbers(request.card_id).last() is some(newest) { request.card_id = newest }
+  request
 }
 
 // Records the ledger's answer to a request from `next_request`. Returns false, and changes nothing,
@@ -482,11 +482,10 @@ internal fn Schedule.settle(edit self, request: Request, answer: Outcome) -> Boo
     }
   }
 
-  first: Text = @first_number(request.card_id)
-  edit card = @cards.get(first) else fail :unknown_card
+  edit card = @cards.get(@first_number(request.card_id)) else fail :unknown_card
   if not card.accepts(request, answer) { return false }
   card.settle(month_number(request.month), answer)
-  if edit @queue is some(queue) { queue.forget(first) }
+  if edit @queue is some(queue) { queue.forget(card.id) }
   true
 }
 
