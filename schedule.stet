@@ -35,7 +35,10 @@ pub port type Schedule {
     }
   }
 
-  // A closed card is never reopened, and its closing never gets later.
+  // Only the issuer closes a card. It's never reopened, and its closing never gets later.
+  claim every method except [close] {
+    every id, card in old @cards { @cards[id].closed_at == card.closed_at }
+  }
   claim every method {
     every id, card in old @cards {
       if card.closed_at is some(earlier) {
@@ -185,7 +188,9 @@ pub fn Schedule.issue(edit self, card_id: Str, terms: Terms, sold_at: Moment) fa
   claim if is_in_range(sold_at) and not (old self).knows(card_id) { succeeds }
   claim every id, card in old @cards { identical(@cards[id], card) }
   claim if succeeds and not (old @cards).has(card_id) {
-    @cards[card_id].activities.is_empty() and @cards[card_id].outcomes.is_empty()
+    @cards[card_id].activities.is_empty()
+      and @cards[card_id].outcomes.is_empty()
+      and @cards[card_id].closed_at is none
   }
 
   claim if fails { identical(self, old self) }
