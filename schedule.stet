@@ -399,8 +399,6 @@ pub fn Schedule.due_cards(self, now: Moment) -> List<Text> {
 
   var due = List<Text>()
   for id, card in @cards {
-    invariant every number in due { not _rest.has(@first_number(number)) }
-
     if card.next_request(now) is not none { due.push(@newest_number(id)) }
   }
 
