@@ -129,8 +129,8 @@ fn Schedule.number_after(self, number: Str) -> Str? { @numbers?.after(number) }
 // Whether any card has, or once had, this number.
 fn Schedule.knows(self, number: Str) -> Bool { @cards.has(@first_number(number)) }
 
-// Reads what `save` wrote. Repeat any sales and reports since then before the next run, which finds
-// out from the ledger about the fees since then.
+// Reads what `save` wrote. Repeat any sales, reports, closings and replacements since then, in
+// order, before the next run, which finds out from the ledger about the fees since then.
 pub fn Schedule.restore(saved: Str) -> Schedule fails json.Error {
   // However a schedule is spelled, it's restored exactly, unless the copy lacks a period.
   claim every schedule: Schedule {
