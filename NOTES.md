@@ -1,22 +1,24 @@
 # Notes
 
 ## Open questions about the spec
-1. **Will the ledger keep a closed card?** It has to, for late refunds, and to answer the card's last request. That request is how a schedule finds out that there are no fees it hasn't heard of, and it may come a year after the closing. If the ledger has dropped the card, the request fails and is retried on every run.
-2. **What should become of a card that was already reissued as a new sale?** The two can't be joined, since a replacement is refused if its number is any card's. Closing the lost one as of the reissue stops its fees, but doesn't undo a month that both paid before then, and its refunds still go to the lost number unless the ledger forwards them.
+1. **Can you repeat a card's reports for a month, when you withdraw one that was saved before withdrawals came in?** Those copies kept only each month's latest report, and don't show whether there were others. If a real purchase came earlier in the same month as the mistaken one, the schedule no longer has it, and rule 1 only holds once you report it again. Refusing these withdrawals would have refused the two that you asked for, so they're accepted.
+2. **Is it enough to save after each withdrawal?** A withdrawal that's repeated on an older copy can't tell which fees were sent between the save and the first withdrawal, so it takes them for unsent. What the ledger has settled stands. But a refund or a waiver for such a month that hadn't reached the ledger by the restore is lost. Making it anyway would also refund fees that were rightly charged after the withdrawal. To tell the two apart, the call would need the time of the first withdrawal.
 
 ## Rules that must always hold
-1. If I made a purchase, a reload or a balance check in the dormant period before a fee came due, that fee costs me nothing.
+1. If I made a purchase, a reload or a balance check in the dormant period before a fee came due, that fee costs me nothing. A report that has been withdrawn was none of mine.
 2. No fee is taken until the whole disclosed period has passed since my card was sold.
 3. A fee never takes more than is on my card, so my balance never goes negative.
 4. I'm charged at most once for any month, however often the fee is retried.
 5. A charge is exactly the amount that was printed when my card was sold, and never a later rate.
-6. Support never tells me that a fee wasn't taken when it was, or that it won't be when it still can.
+6. Support never tells me that a fee wasn't taken when it was, or that it won't be when it still can. Only a withdrawal, before the fee is sent, takes back a waiver that was planned.
 7. A run whose clock is more than 35 days past the last run or confirmation moves no money.
 8. Other people's stuck cards can't hold up my refund for good.
 9. Support never tells me that a fee isn't due once it has been sent for collection.
 10. A fee that comes due once my card is closed costs me nothing.
 11. Replacing my card never changes what I pay, and no month is charged twice across its numbers.
 12. A refund reaches the number that holds my balance.
+13. A withdrawal never charges me for a month that was already waived, canceled or refunded.
+14. A withdrawn report doesn't come back when a till sends it again.
 
 ## Other rules
 - If the balance is less than the fee, that month charges nothing. A card can keep a small balance for good.
@@ -27,8 +29,12 @@
 - Amounts have two decimal places and no currency. A fee is more than zero, and a dormant period is at least one whole month.
 - Issuing a card again with the same terms and time changes nothing. With different ones, it's refused.
 - A report for a card that hasn't been issued is refused, and so is a sale or a report that's dated outside the years 2000 to 9999 in UTC. A saved copy that holds an earlier date still restores, and such a card is charged by that date until it's closed.
-- Activity that's dated in the future is accepted, so that a till with a fast clock can't lose it. Nothing is charged until a whole period after that date, however far off it is.
-- A card that the ledger has dropped, or whose charge it has lost, fails on every run that tries it.
+- Activity that's dated in the future is accepted, so that a till with a fast clock can't lose it. Nothing is charged until a whole period after that date, however far off it is, unless it's withdrawn.
+- A withdrawn report goes on counting for each month whose request had been sent by then, answered or not, and for no other. So those months keep their waivers, cancellations and refunds, and support may still name the report for them.
+- A report is known by its card, its kind and its exact time, so one withdrawal covers every time that it was sent. The month's other reports still count.
+- A withdrawal is for good. Repeating it, or the report, is accepted and changes nothing.
+- A withdrawal is refused for an unknown card, or for a report that the card never had, so it can't be made ahead of the report. A closed card accepts it, and stays closed.
+- The ledger keeps closed cards for good. A card that it has dropped, or whose charge it has lost, fails on every run that tries it.
 - From a card's first fee month until it's closed, the ledger gets a request for every month, even one that charges nothing.
 - A closing is for good. If a card is closed twice, the earlier time stands, and that's the date that support gives.
 - A closing is refused for an unknown card, a time outside the years 2000 to 9999, or a time before the sale.
@@ -38,6 +44,7 @@
 - If both a closing and activity rule out a fee, support names the closing if that came by the time the fee was due.
 - A replacement isn't activity. Every number that a card has had works in every call but a new sale, and gives the same answers. Requests, failed tries and the list of due cards have the newest one.
 - Repeating a replacement changes nothing, even after a later one or a closing. Otherwise it's refused if the card is unknown or closed, if the old number was already replaced, or if the new one is or was any card's. A sale under a replacement's number is refused.
+- A card that was reissued as a new sale stays a separate card, for the issuer to put right by hand.
 - What support reads out shows no number. If the ledger's reason for a failure has one of the card's numbers in it, that reason is left out.
 - A confirmation sets the last run's time, even to an earlier one. A run never moves it back.
 - A month that the balance didn't cover isn't tried again, and the next month is tried as usual.
