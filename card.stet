@@ -14,9 +14,13 @@ pub type Card {
   pub readonly terms: Terms,
   pub readonly sold_at: Moment,
 
-  // The latest activity of each month that had any. No rule needs the others, and leaving them out
-  // keeps a busy card small.
+  // The latest activity of each month that had any. Fees go by these alone, so a busy card takes
+  // no longer to decide.
   pub readonly activities: List<Activity>,
+
+  // Every report of the months that have had several, in the order that they came. A copy that was
+  // saved before cards had this only knows of each month's latest.
+  pub readonly crowded: Set<Activity>?,
 
   // What the ledger has confirmed, for each month in turn from the first fee's. The next month is
   // the one that's scheduled. None is skipped, even while the card is in use, so a schedule that's
@@ -52,6 +56,7 @@ pub fn Card.new(id: Str, terms: Terms, sold_at: Moment) -> Card {
     terms,
     sold_at,
     activities: [],
+    crowded: none,
     outcomes: [],
     failed_try: none,
     last_sent: none,
@@ -73,13 +78,29 @@ pub fn Card.report(edit self, activity: Activity) {
   }
 
   claim every kept in @activities { kept == activity or (old @activities).has(kept) }
-  claim identical(self, Card { ..old self, activities: @activities })
+  claim every other: Activity {
+    @has_report(other) == (other == activity or (old self).has_report(other))
+  }
+
+  claim identical(self, Card { ..old self, activities: @activities, crowded: @crowded })
 
   month = month_of(activity.at)
-  match @activities.find_where(kept => month_of(kept.at) == month) {
-    some(index) => if activity.at > @activities[index].at { @activities[index] = activity }
-    none => @activities.push(activity)
+  index = @activities.find_where(kept => month_of(kept.at) == month)
+    else return @activities.push(activity)
+
+  latest = @activities[index]
+  if activity == latest { return }
+  if activity.at > latest.at { @activities[index] = activity }
+
+  if @crowded is none { @crowded = Set() }
+  if edit @crowded is some(reports) {
+    reports.add(latest)
+    reports.add(activity)
   }
+}
+
+pub fn Card.has_report(self, activity: Activity) -> Bool {
+  @activities.has(activity) or (@crowded is some(reports) and reports.has(activity))
 }
 
 pub spec fn Card.was_used_in(self, month: Int) -> Bool {

@@ -47,6 +47,21 @@ test "a month keeps its latest activity, whichever is reported last" {
   expect card.activities == [purchase("2027-06-20")]
 }
 
+test "a card knows each report by its kind and time, even if it isn't its month's latest" {
+  var card = sold_on("2027-01-15")
+  reload = Activity { kind: :reload, at: moment("2027-06-20") }
+  reports = [purchase("2027-06-05"), purchase("2027-06-20"), reload, purchase("2027-07-01")]
+  for activity in each(reports.list(), reports.reversed()) { card.report(activity) }
+
+  expect reports.all(activity => card.has_report(activity))
+  expect not card.has_report(Activity { ..reload, kind: :balance_check })
+  expect not card.has_report(purchase("2027-06-05T00:00:00.000001Z"))
+
+  saved = json.encode(card)
+  for activity in reports { card.report(activity) }
+  expect json.encode(card) == saved and json.decode<Card>(saved) == card
+}
+
 fn Card.next_step(self, now: Str) -> (Text, Action)? {
   request = try @next_request(moment(now))
   ("{request.month}", request.action)
