@@ -9,6 +9,16 @@ import ./months { MonthNumber, month_count, month_number, month_of, year_month }
 import ./posting { Action, FailedTry, Outcome, Request }
 import ./terms { Activity, Terms }
 
+// A report that was made by mistake. It still counts for the months that had been sent to the
+// ledger when it was withdrawn, so that they end as they would have.
+pub data Withdrawal { activity: Activity, last_sent: YearMonth? }
+
+pub fn Withdrawal.counts_for(self, month: Int) -> Bool { month < @first_month_without() }
+
+fn Withdrawal.first_month_without(self) -> Int {
+  if @last_sent is some(last) { month_number(last) + 1 } else { 0 }
+}
+
 pub type Card {
   pub readonly id: Text,
   pub readonly terms: Terms,
@@ -21,6 +31,9 @@ pub type Card {
   // Every report of the months that have had several, in the order that they came. A copy that was
   // saved before cards had this only knows of each month's latest.
   pub readonly crowded: Set<Activity>?,
+
+  // The reports that have been taken out of those two.
+  withdrawn: List<Withdrawal>?,
 
   // What the ledger has confirmed, for each month in turn from the first fee's. The next month is
   // the one that's scheduled. None is skipped, even while the card is in use, so a schedule that's
@@ -57,6 +70,7 @@ pub fn Card.new(id: Str, terms: Terms, sold_at: Moment) -> Card {
     sold_at,
     activities: [],
     crowded: none,
+    withdrawn: none,
     outcomes: [],
     failed_try: none,
     last_sent: none,
@@ -64,25 +78,30 @@ pub fn Card.new(id: Str, terms: Terms, sold_at: Moment) -> Card {
   }
 }
 
-// Reports may come late, out of order or more than once.
+// Reports may come late, out of order or more than once. One that has been withdrawn stays so.
 pub fn Card.report(edit self, activity: Activity) {
-  claim @was_used_in(month_of(activity.at))
+  spec is_withdrawn = (old self).has_withdrawn(activity)
+
+  claim if is_withdrawn { identical(self, old self) } else { @was_used_in(month_of(activity.at)) }
   claim every month: Int {
     if (old self).was_used_in(month) { @was_used_in(month) }
   }
 
   // Each month keeps its latest activity, and gains no second one.
-  claim @has_kept(activity) and every earlier in old @activities { @has_kept(earlier) }
+  claim (is_withdrawn or @has_kept(activity))
+    and every earlier in old @activities { @has_kept(earlier) }
   claim if (old self).was_used_in(month_of(activity.at)) {
     @activities.size == old @activities.size
   }
 
   claim every kept in @activities { kept == activity or (old @activities).has(kept) }
   claim every other: Activity {
-    @has_report(other) == (other == activity or (old self).has_report(other))
+    @has_report(other) == ((other == activity and not is_withdrawn) or (old self).has_report(other))
   }
 
   claim identical(self, Card { ..old self, activities: @activities, crowded: @crowded })
+
+  if @has_withdrawn(activity) { return }
 
   month = month_of(activity.at)
   index = @activities.find_where(kept => month_of(kept.at) == month)
@@ -99,8 +118,39 @@ pub fn Card.report(edit self, activity: Activity) {
   }
 }
 
+// Whether this has been reported, and not withdrawn.
 pub fn Card.has_report(self, activity: Activity) -> Bool {
   @activities.has(activity) or (@crowded is some(reports) and reports.has(activity))
+}
+
+// Takes back a report, for the months that haven't yet been sent to the ledger.
+pub fn Card.withdraw(edit self, activity: Activity) {
+  require @has_report(activity)
+
+  // A copy that was saved before cards had `last_sent` doesn't count its settled months as sent.
+  @last_sent = @sent_through()
+  if not @outcomes.is_empty() and not @was_sent(@scheduled_month() - 1) {
+    @last_sent = year_month(@scheduled_month() - 1)
+  }
+
+  if @withdrawn is none { @withdrawn = [] }
+  if edit @withdrawn is some(all) { all.push(Withdrawal { activity, last_sent: @last_sent }) }
+
+  @activities.retain(kept => kept != activity)
+  if edit @crowded is some(reports) {
+    reports.retain(other => other != activity)
+    month = month_of(activity.at)
+    rest = reports.keys().filter(other => month_of(other.at) == month)
+    if rest.max_by(other => other.at) is some(latest) { @activities.push_unique(latest) }
+  }
+}
+
+pub fn Card.withdrawals(self) -> [Withdrawal] {
+  if @withdrawn is some(all) { all } else { [] }
+}
+
+pub fn Card.has_withdrawn(self, activity: Activity) -> Bool {
+  @withdrawals().any(withdrawal => withdrawal.activity == activity)
 }
 
 pub spec fn Card.was_used_in(self, month: Int) -> Bool {
@@ -150,33 +200,64 @@ pub fn Card.outcome(self, month: MonthNumber) -> Outcome? {
 // fee must charge nothing.
 pub fn Card.activity_in_period(self, month: MonthNumber) -> Activity? {
   claim (result is not none) == @was_used_in_period(month)
-  claim if result is some(latest) { @is_latest(latest, month - @terms.dormant_months, month) }
+  claim if result is some(latest) {
+    @is_latest(latest, month, month - @terms.dormant_months, month)
+  }
 
-  @latest_activity(month - @terms.dormant_months, month)
+  @latest_activity(month, month - @terms.dormant_months, month)
 }
 
 pub spec fn Card.was_used_in_period(self, month: Int) -> Bool {
-  @activities.any(activity => 1 <= month - month_of(activity.at) <= @terms.dormant_months)
+  @was_used_between(month, month - @terms.dormant_months, month)
+}
+
+// Whether any report that counts for a month's fee is from the start of one month until the start
+// of another.
+pub spec fn Card.was_used_between(self, month: Int, from: Int, until: Int) -> Bool {
+  @activities.any(activity => from <= month_of(activity.at) < until)
+    or @withdrawals().any(
+      withdrawal => withdrawal.counts_for(month)
+        and from <= month_of(withdrawal.activity.at) < until
+    )
+}
+
+// Whether a month begins a whole period after every report that counts for its fee.
+pub spec fn Card.is_dormant(self, month: Int) -> Bool {
+  not @was_used_between(month, month - @terms.dormant_months, month_count)
 }
 
 pub spec fn Card.must_be_free(self, month: Int) -> Bool {
   @was_used_in_period(month) or @was_closed_by(month)
 }
 
-// The latest activity from the start of one month until the start of another.
-pub fn Card.latest_activity(self, from: Int, until: Int) -> Activity? {
-  claim (result is not none) == @activities.any(activity => from <= month_of(activity.at) < until)
-  claim if result is some(latest) { @is_latest(latest, from, until) }
+// The latest activity that counts for a month's fee, from the start of one month until the start of
+// another.
+pub fn Card.latest_activity(self, month: Int, from: Int, until: Int) -> Activity? {
+  claim (result is not none) == @was_used_between(month, from, until)
+  claim if result is some(latest) { @is_latest(latest, month, from, until) }
 
-  @activities
+  var latest = @activities
     .filter(activity => from <= month_of(activity.at) < until)
     .max_by(activity => activity.at)
+  for withdrawal in @withdrawals() {
+    activity = withdrawal.activity
+    if withdrawal.counts_for(month) and from <= month_of(activity.at) < until {
+      if latest is not some(other) or other.at < activity.at { latest = activity }
+    }
+  }
+
+  latest
 }
 
-pub spec fn Card.is_latest(self, latest: Activity, from: Int, until: Int) -> Bool {
-  @activities.has(latest)
+pub spec fn Card.is_latest(self, latest: Activity, month: Int, from: Int, until: Int) -> Bool {
+  (@activities.has(latest)
+      or @withdrawals().any(other => other.activity == latest and other.counts_for(month)))
     and from <= month_of(latest.at) < until
     and @activities.all(other => other.at <= latest.at or not (from <= month_of(other.at) < until))
+    and @withdrawals().all(
+      other => other.activity.at <= latest.at
+        or not (other.counts_for(month) and from <= month_of(other.activity.at) < until)
+    )
 }
 
 // What to do about a fee that has come due. This is asked again for each try, so a retry sees the
@@ -185,16 +266,14 @@ pub fn Card.action_for(self, month: MonthNumber, now: Moment) -> Action {
   claim (result is :void) == @was_closed_by(month)
   claim result.refunds() == @must_be_free(month)
   claim (result is :charge)
-    == (@closed_at is none
-      and month == month_of(now)
-      and @activities.all(activity => month - month_of(activity.at) > @terms.dormant_months))
+    == (@closed_at is none and month == month_of(now) and @is_dormant(month))
 
   // The reason that's given, which support staff see, is a true one.
   claim match result {
     :charge => true
     :stop | :void => @closed_at is not none
-    :waive(activity) => @is_latest(activity, month - @terms.dormant_months, month)
-    :cancel(activity) => month == month_of(now) and @is_latest(activity, month, month_count)
+    :waive(activity) => @is_latest(activity, month, month - @terms.dormant_months, month)
+    :cancel(activity) => month == month_of(now) and @is_latest(activity, month, month, month_count)
     :expire => month != month_of(now)
   }
 
@@ -202,7 +281,7 @@ pub fn Card.action_for(self, month: MonthNumber, now: Moment) -> Action {
   if @was_closed_by(month) { return :void }
   if @activity_in_period(month) is some(activity) { return :waive(activity) }
   if month != month_of(now) { return :expire }
-  if @latest_activity(month, month_count) is some(activity) { return :cancel(activity) }
+  if @latest_activity(month, month, month_count) is some(activity) { return :cancel(activity) }
   if @closed_at is none { :charge } else { :stop }
 }
 
@@ -220,6 +299,14 @@ fn Card.month_to_refund(self) -> Int? {
   for activity in @activities {
     start = month_of(activity.at) + 1 - first
     for index in max(start, 0)..min(start + @terms.dormant_months, @outcomes.size) {
+      if @outcomes[index] is :charged(_) { return first + index }
+    }
+  }
+
+  for withdrawal in @withdrawals() {
+    start = month_of(withdrawal.activity.at) + 1 - first
+    end = min(start + @terms.dormant_months, withdrawal.first_month_without() - first)
+    for index in max(start, 0)..min(end, @outcomes.size) {
       if @outcomes[index] is :charged(_) { return first + index }
     }
   }
@@ -269,9 +356,7 @@ pub fn Card.next_request(self, now: Moment) -> Request? {
 
   // A dormant card is charged.
   claim if @scheduled_month() == month_of(now) and not @owes_refund() and @closed_at is none {
-    if @activities.all(activity => month_of(now) - month_of(activity.at) > @terms.dormant_months) {
-      result is some(request) and request.action is :charge
-    }
+    if @is_dormant(month_of(now)) { result is some(request) and request.action is :charge }
   }
 
   month = @month_to_refund() else {
@@ -393,13 +478,16 @@ pub fn Card.next_chargeable_month(self, now: Moment) -> Int {
     month = max(month, month_of(activity.at) + @terms.dormant_months + 1)
   }
 
+  for withdrawal in @withdrawals() {
+    dormant_from = month_of(withdrawal.activity.at) + @terms.dormant_months + 1
+    month = max(month, min(dormant_from, withdrawal.first_month_without()))
+  }
+
   month
 }
 
 // Whether a month is still to be settled, hasn't ended, and begins a whole period after every
-// activity. If one month is, so is each later one.
+// activity that counts for it. If one month is, so is each later one.
 pub spec fn Card.is_chargeable(self, month: Int, now: Moment) -> Bool {
-  month >= @scheduled_month()
-    and month >= month_of(now)
-    and @activities.all(activity => month - month_of(activity.at) > @terms.dormant_months)
+  month >= @scheduled_month() and month >= month_of(now) and @is_dormant(month)
 }

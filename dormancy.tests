@@ -656,6 +656,7 @@ test "refusals and failed tries can be printed" {
   expect "{Refusal.card_closed}" == "that card has been closed"
   expect "{Refusal.already_replaced}" == "that number has already been replaced by another"
   expect "{Refusal.number_in_use}" == "a card has, or once had, that number"
+  expect "{Refusal.unknown_report}" == "that card has no report of that kind at exactly that time"
 
   (problem, words): (Problem, Str) = each(
     (:timed_out, "the ledger did not answer in time"),

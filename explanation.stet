@@ -20,7 +20,8 @@ pub data Explanation {
   month: YearMonth,
   terms: Terms,
   sold_at: Moment,
-  last_activity: Activity?,  // This is the latest before the month began.
+  // This is the latest before the month began, of those that count for it.
+  last_activity: Activity?,
   status: Status,
   closed_at: Moment? = none,
 }
@@ -35,15 +36,15 @@ pub fn explain(
   claim result.status == status(card, month, now, failure_to_show(card, later_numbers))
     and result.closed_at == card.closed_at
   claim match result.last_activity {
-    some(last) => card.is_latest(last, 0, month_number(month))
-    none => card.activities.all(activity => month_of(activity.at) >= month_number(month))
+    some(last) => card.is_latest(last, month_number(month), 0, month_number(month))
+    none => not card.was_used_between(month_number(month), 0, month_number(month))
   }
 
   Explanation {
     month,
     terms: card.terms,
     sold_at: card.sold_at,
-    last_activity: card.latest_activity(0, month_number(month)),
+    last_activity: card.latest_activity(month_number(month), 0, month_number(month)),
     status: status(card, month, now, failure_to_show(card, later_numbers)),
     closed_at: card.closed_at,
   }

@@ -1,4 +1,4 @@
-// Helpers for tests in which Ann's card A1 is closed or replaced.
+// Helpers for tests in which Ann's card A1 is closed or replaced, or has a report withdrawn.
 
 import time
 import ./dormancy { Fees, Ledger, Terms, moment, month, run_due }

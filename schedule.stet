@@ -21,13 +21,14 @@ pub port type Schedule {
   }
   claim every method except [replace] { identical(@numbers, old @numbers) }
 
-  // A card is never dropped, its sale and terms never change, and its activity isn't forgotten.
+  // A card is never dropped, its sale and terms never change, and only a withdrawal takes back its
+  // activity.
   claim every method {
     every id, card in old @cards {
       @cards.get(id) is some(later) and later.terms == card.terms and later.sold_at == card.sold_at
     }
   }
-  claim every method {
+  claim every method except [withdraw] {
     every id, card in old @cards {
       every month: Int {
         if card.was_used_in(month) { @cards[id].was_used_in(month) }
@@ -73,6 +74,7 @@ pub type Refusal =
   | card_closed
   | already_replaced
   | number_in_use
+  | unknown_report
 
 Refusal is Shown {
   fn text(self) -> Text {
@@ -84,6 +86,7 @@ Refusal is Shown {
       :card_closed => "that card has been closed"
       :already_replaced => "that number has already been replaced by another"
       :number_in_use => "a card has, or once had, that number"
+      :unknown_report => "that card has no report of that kind at exactly that time"
     }
   }
 }
@@ -129,8 +132,8 @@ fn Schedule.number_after(self, number: Str) -> Str? { @numbers?.after(number) }
 // Whether any card has, or once had, this number.
 fn Schedule.knows(self, number: Str) -> Bool { @cards.has(@first_number(number)) }
 
-// Reads what `save` wrote. Repeat any sales, reports, closings and replacements since then, in
-// order, before the next run, which finds out from the ledger about the fees since then.
+// Reads what `save` wrote. Repeat any sales, reports, withdrawals, closings and replacements since
+// then, in order, before the next run, which finds out from the ledger about the fees since then.
 pub fn Schedule.restore(saved: Str) -> Schedule fails json.Error {
   // However a schedule is spelled, it's restored exactly, unless the copy lacks a period.
   claim every schedule: Schedule {
@@ -206,16 +209,18 @@ pub fn Schedule.issue(edit self, card_id: Str, terms: Terms, sold_at: Moment) fa
 }
 
 // Records a purchase, a reload or a balance check, with the time at which it happened. Reports may
-// come late, out of order or more than once.
+// come late, out of order or more than once. One that has been withdrawn changes nothing.
 pub fn Schedule.report(edit self, card_id: Str, kind: ActivityKind, at: Moment) fails Refusal {
   spec id = (old self).first_number(card_id)
+  spec is_withdrawn =
+    (old @cards).get(id) is some(card) and card.has_withdrawn(Activity { kind, at })
 
   claim never panics
   claim succeeds == (is_in_range(at) and (old @cards).has(id))
-  claim if succeeds { @cards[id].was_used_in(month_of(at)) }
+  claim if succeeds and not is_withdrawn { @cards[id].was_used_in(month_of(at)) }
 
   // Just that activity is recorded, and on that card alone.
-  claim if succeeds {
+  claim if succeeds and not is_withdrawn {
     @cards[id].has_kept(Activity { kind, at }) and every kept in @cards[id].activities {
       kept == Activity { kind, at } or (old @cards)[id].activities.has(kept)
     }
@@ -226,7 +231,7 @@ pub fn Schedule.report(edit self, card_id: Str, kind: ActivityKind, at: Moment) 
   }
 
   claim if succeeds { @cards[id].outcomes == (old @cards)[id].outcomes }
-  claim if fails { identical(self, old self) }
+  claim if fails or is_withdrawn { identical(self, old self) }
   claim every other: Text {
     other == id or identical(@cards.get(other), (old @cards).get(other))
   }
@@ -234,6 +239,19 @@ pub fn Schedule.report(edit self, card_id: Str, kind: ActivityKind, at: Moment) 
   if not is_believable(at) { fail :time_out_of_range }
   edit card = @cards.get(@first_number(card_id)) else fail :unknown_card
   card.report(Activity { kind, at })
+}
+
+// Takes back a report that was made by mistake, for good. The fees that haven't yet been sent to
+// the ledger are decided without it, and the rest end as they would have. Repeating the same call
+// changes nothing.
+pub fn Schedule.withdraw(edit self, card_id: Str, kind: ActivityKind, at: Moment) fails Refusal {
+  claim never panics
+
+  activity = Activity { kind, at }
+  edit card = @cards.get(@first_number(card_id)) else fail :unknown_card
+  if card.has_withdrawn(activity) { return }
+  if not card.has_report(activity) { fail :unknown_report }
+  card.withdraw(activity)
 }
 
 // Closes a card for good. No new charge is sent from now on, and a fee that comes due at or after

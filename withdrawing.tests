@@ -1,0 +1,153 @@
+// Withdrawing a report, through the package's public names alone.
+
+import ./dormancy { Fees, Ledger, Money, Schedule, moment, month, run_due }
+import ./issuer { run_daily_until, sell, why }
+
+with dormancy
+
+fn report(at: Str) { Fees.report("A1", :purchase, moment(at)) }
+
+fn withdraw(at: Str) { Fees.withdraw("A1", :purchase, moment(at)) }
+
+fn next_charge(card_id: Str = "A1") -> Text {
+  if Fees.next_charge(card_id, Clock.now()) is some(next) { "{next}" } else { "none" }
+}
+
+// Runs the fees each day until then, with no failures.
+fn balance_on(date: Str, card_id: Str = "A1") -> Money {
+  expect run_daily_until(date) == 0
+  Ledger.balances[card_id]
+}
+
+fn report_2072() {
+  expect balance_on("2027-06-10") == 25.00
+  report("2072-06-10")
+  expect next_charge() == "2073-07"
+}
+
+fn expect_february_to_april_uncharged() {
+  for fee_month in ["2028-02", "2028-03", "2028-04"] {
+    expect why(fee_month).starts_with("The 2.50 fee for {fee_month} was not charged, ")
+  }
+}
+
+test "a report that's withdrawn before any fee leaves no trace in them" {
+  sell()
+  report_2072()
+  expect balance_on("2027-06-11") == 25.00
+  withdraw("2072-06-10")
+  expect next_charge() == "2028-02"
+  expect why("2028-02").ends_with("charged if the card stays unused and the balance covers it.")
+
+  expect balance_on("2028-03-01") == 20.00
+  expect why("2028-02")
+    == "The 2.50 fee for 2028-02 was charged. The 12-month dormant period had passed with no "
+      + "activity since the card's sale on 2027-01-15."
+}
+
+test "the fees that a report has stopped aren't charged once it's withdrawn" {
+  sell()
+  report_2072()
+  expect balance_on("2028-04-10") == 25.00
+  withdraw("2072-06-10")
+
+  expect balance_on("2028-04-30") == 25.00 and next_charge() == "2028-05"
+  expect_february_to_april_uncharged()
+  expect balance_on("2028-05-01") == 22.50
+}
+
+test "the card's other reports still count" {
+  sell()
+  Fees.report("A1", :balance_check, moment("2027-03-05"))
+  report("2027-09-20")
+  expect balance_on("2027-10-01") == 25.00 and next_charge() == "2028-10"
+
+  withdraw("2027-09-20")
+  expect next_charge() == "2028-04"
+  expect why("2028-03").ends_with("It is to be waived, because of a balance check on 2027-03-05.")
+  expect balance_on("2028-03-31") == 25.00 and balance_on("2028-04-01") == 22.50
+}
+
+test "a month is used until its last report is withdrawn" {
+  sell()
+  dates = each(["2027-09-05", "2027-09-20"], ["2027-09-20", "2027-09-05"])
+  for date in dates { report(date) }
+
+  first = each(0, 1)
+  withdraw(dates[first])
+  expect next_charge() == "2028-10"
+  expect why("2028-09").ends_with("waived, because of a purchase on {dates[1 - first]}.")
+
+  withdraw(dates[1 - first])
+  expect next_charge() == "2028-02"
+}
+
+test "a refund that a report has earned is still made" {
+  sell()
+  expect balance_on("2028-04-10") == 17.50
+  report("2028-02-20")
+  withdraw("2028-02-20")
+  expect why("2028-04").contains("is being refunded because of a purchase on 2028-02-20")
+
+  expect balance_on("2028-04-11") == 22.50 and balance_on("2028-05-01") == 20.00
+  expect balance_on("2028-06-10") == 17.50
+}
+
+test "a withdrawal or a report that's repeated or refused changes nothing" {
+  sell()
+  report_2072()
+  withdraw("2072-06-10")
+  expect run_daily_until(each("2027-06-11", "2028-03-01")) == 0
+  saved = Fees.save()
+
+  for is_report in each([true, false], [false, true]) {
+    if is_report { report("2072-06-10") } else { withdraw("2072-06-10") }
+    expect Fees.save() == saved
+  }
+
+  expect Fees.withdraw("A1", :reload, moment("2072-06-10")) fails :unknown_report
+  expect withdraw(each("2072-06-10T00:00:01Z", "1970-01-01")) fails :unknown_report
+  expect Fees.withdraw("A1", :purchase, moment("9999-12-31") + 24h) fails :unknown_report
+  expect Fees.withdraw("B1", :purchase, moment("2072-06-10")) fails :unknown_card
+  expect Fees.save() == saved
+}
+
+test "a report is withdrawn under any of the card's numbers, and a closed card stays closed" {
+  sell()
+  report_2072()
+  Fees.replace("A1", "A2")
+  Ledger.replace("A1", "A2")
+  is_closed = each(false, true)
+  if is_closed { Fees.close("A2", moment("2027-06-10")) }
+
+  Fees.withdraw(each("A1", "A2"), :purchase, moment("2072-06-10"))
+  Fees.report(each("A1", "A2"), :purchase, moment("2072-06-10"))
+  for number in ["A1", "A2"] {
+    expect next_charge(number) == if is_closed { "none" } else { "2028-02" }
+  }
+
+  if is_closed { expect balance_on("2028-06-01", "A2") == 25.00 }
+}
+
+test "a withdrawal that's repeated after a restore charges no month that was let off" {
+  sell()
+  expect run_daily_until("2027-06-01") == 0
+  var copies: List<Text> = [Fees.save()]
+  report_2072()
+  expect run_daily_until("2028-03-15") == 0
+  copies.push(Fees.save())
+  expect run_daily_until("2028-04-10") == 0
+  withdraw("2072-06-10")
+  expect run_daily_until("2028-05-05") == 0
+  copies.push(Fees.save())
+  expect run_daily_until("2028-05-10") == 0
+
+  with Fees = Schedule.restore(copies[each(0..3)]) {
+    report("2072-06-10")
+    withdraw("2072-06-10")
+    Fees.confirm_time(Clock.now())
+    expect balance_on("2028-05-11") == 22.50
+    expect why("2028-05").starts_with("The 2.50 fee for 2028-05 was charged. ")
+    expect_february_to_april_uncharged()
+  }
+}
