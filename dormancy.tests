@@ -312,6 +312,33 @@ test "a closing in the middle of overlapping runs leaves the fee unpaid, and end
     == :settled(Ledger.outcomes[("ann", month("2028-02"))])
 }
 
+test "a withdrawal in the middle of overlapping runs leaves the fee as it was first sent" {
+  sell("ann")
+  mistake = Activity { kind: :purchase, at: moment("2028-01-31") }
+  report("ann", mistake)
+  Clock.set("2028-02-01")
+
+  simulate(() => {
+    _ = tasks.all(
+      () => run_due(),
+      () => {
+        _ = tasks.sleep(1ms * Sim.below(3))
+        report("ann", mistake)
+        run_card("ann")
+      },
+      () => {
+        _ = tasks.sleep(1ms * Sim.below(3))
+        Fees.withdraw("ann", mistake.kind, mistake.at)
+      },
+    )
+  })
+
+  expect run_due().is_empty() and Fees.next_charge("ann", Clock.now()) == month("2028-03")
+  actions = Ledger.post.calls.map(call => call.args.request.action)
+  expect actions.all(action => action == actions[0])
+  expect Ledger.balances["ann"] == if actions[0] is :charge { 22.50 } else { 25.00 }
+}
+
 test "a replacement in the middle of overlapping runs charges and refunds the fee once" {
   sell("ann")
   Clock.set("2028-02-01")
@@ -502,6 +529,7 @@ data DrawnCard {
   period: Period,
   used: ActivityKind?,
   progress: Progress,
+  withdrawn: ActivityKind?,
   is_replaced: Bool,
   is_closed: Bool,
 }
@@ -522,6 +550,11 @@ fn schedule_of(cards: Map<Text, DrawnCard>) -> Schedule {
     }
 
     if drawn.used is some(kind) { schedule.report(card_id, kind, Clock.now()) }
+    if drawn.withdrawn is some(kind) {
+      schedule.report(card_id, kind, Clock.now())
+      schedule.withdraw(card_id, kind, Clock.now())
+    }
+
     if drawn.is_replaced and not cards.has("{card_id} 2") {
       schedule.replace(card_id, "{card_id} 2")
     }
@@ -587,6 +620,8 @@ test "a restore makes up nothing that its copy lacks, and drops nothing that it 
   Ledger.fail_next(:refused)
   expect run_on("2029-05-01").size == 1
   if each(false, true) {
+    Fees.report("ann", :reload, moment("2029-02-21"))
+    Fees.withdraw("ann", :reload, moment("2029-02-21"))
     Fees.replace("ann", "ann 2")
     Fees.close("ann", Clock.now())
   }

@@ -1,6 +1,6 @@
 // Withdrawing a report, through the package's public names alone.
 
-import ./dormancy { Fees, Ledger, Money, Schedule, moment, month, run_due }
+import ./dormancy { Fault, Fees, Ledger, Money, Schedule, moment, month, run_due }
 import ./issuer { run_daily_until, sell, why }
 
 with dormancy
@@ -149,5 +149,112 @@ test "a withdrawal that's repeated after a restore charges no month that was let
     expect balance_on("2028-05-11") == 22.50
     expect why("2028-05").starts_with("The 2.50 fee for 2028-05 was charged. ")
     expect_february_to_april_uncharged()
+  }
+}
+
+test "a fee that has been sent ends as it would have, even if it hasn't been answered" {
+  sell()
+  at: Str = each("2027-09-20", "2072-06-10")
+  report(at)
+  Ledger.fail_next(each(Fault.all))
+  expect run_daily_until("2028-02-01") == 1
+  told = why("2028-02")
+
+  withdraw(at)
+  expect why("2028-02") == told and next_charge() == "2028-03"
+  expect balance_on("2028-02-29") == 25.00 and why("2028-02").contains("not charged, because of a")
+  Ledger.deliver_held()
+  expect balance_on("2028-03-01") == 22.50
+}
+
+test "a charge that's on its way is still refunded or canceled" {
+  sell()
+  Ledger.fail_next(:held_up)
+  expect run_daily_until("2028-02-01") == 1
+  (at, arrives_first, left): (Str, Bool, Money) = each(
+    ("2028-01-20", true, 25.00),
+    ("2028-01-20", false, 25.00),
+    ("2072-06-10", true, 22.50),
+    ("2072-06-10", false, 25.00),
+  )
+  report(at)
+  withdraw(at)
+  if arrives_first { Ledger.deliver_held() }
+  expect run_due().is_empty()
+  Ledger.deliver_held()
+  expect Ledger.balances["A1"] == left
+}
+
+test "a fee that has come due but hasn't been sent is charged" {
+  sell()
+  report("2027-09-20")
+  expect balance_on("2028-02-29") == 25.00
+  Clock.set("2028-03-01T00:04:00Z")
+  withdraw("2027-09-20")
+  expect next_charge() == "2028-03" and balance_on("2028-03-01") == 22.50
+}
+
+test "a save keeps a withdrawal, the refund that's owed and the month's other reports" {
+  sell()
+  expect balance_on("2028-04-10") == 17.50
+  for at in ["2028-02-20", "2027-02-05", "2027-02-06"] { report(at) }
+  withdraw("2028-02-20")
+
+  with Fees = Schedule.restore(Fees.save()) {
+    report("2028-02-20")
+    withdraw("2027-02-05")
+    expect why("2028-05").contains("It is to be charged")
+    expect balance_on("2028-04-11") == 25.00 and balance_on("2028-05-01") == 22.50
+  }
+}
+
+test "a withdrawal that's repeated on an older copy refunds no fee that came after it" {
+  sell()
+  saved = Fees.save()
+  report("2027-09-20")
+  withdraw("2027-09-20")
+  expect balance_on("2028-04-10") == 17.50
+
+  with Fees = Schedule.restore(saved) {
+    report("2027-09-20")
+    withdraw("2027-09-20")
+    expect balance_on("2028-04-11") == 17.50
+  }
+}
+
+// The previous version saved this after it had also been told of a balance check on 2027-09-05.
+const earlier_copy = `{"cards":{"A1":{"id":"A1","terms":{"monthly_fee":2.50,"dormant_months":12},`
+  + `"sold_at":"2027-01-15T00:00:00.000Z","activities":[`
+  + `{"kind":"purchase","at":"2027-09-20T00:00:00.000Z"},`
+  + `{"kind":"purchase","at":"2072-06-10T00:00:00.000Z"}],"outcomes":[]}}}`
+
+test "a report is withdrawn from an earlier version's copy, and the month's others can be repeated" {
+  with Fees = Schedule.restore(earlier_copy) {
+    expect Fees.save() == earlier_copy
+    withdraw("2072-06-10")
+    expect next_charge() == "2028-10"
+
+    for is_report in each([true, false], [false, true]) {
+      if is_report {
+        Fees.report("A1", :balance_check, moment("2027-09-05"))
+      } else {
+        withdraw("2027-09-20")
+      }
+    }
+
+    expect why("2028-09").ends_with("waived, because of a balance check on 2027-09-05.")
+  }
+}
+
+test "a copy from before requests were remembered still makes the refund that was earned" {
+  sell()
+  expect balance_on("2028-03-10") == 20.00
+  saved = Fees.save().replace(`,"last_sent":"2028-03"`, "")
+  expect saved != Fees.save()
+
+  with Fees = Schedule.restore(saved) {
+    report("2028-01-20")
+    withdraw("2028-01-20")
+    expect balance_on("2028-03-11") == 25.00 and balance_on("2028-04-01") == 22.50
   }
 }
