@@ -49,6 +49,21 @@ test "the months after a closing get one request, even after an outage or a rest
     == ["2028-02", "2028-03", "2028-02", "2028-03"]
 }
 
+test "a closed card's last request is repeated once for a restore, and once more if that fails" {
+  sell()
+  close("2027-01-15")
+  saved = Fees.save()
+  expect run_daily_until("2028-02-01") == 0
+
+  with Fees = Schedule.restore(saved) {
+    Ledger.fail_next(:held_up)
+    expect run_daily_until("2028-06-01") == 1
+  }
+
+  expect Ledger.post.calls.map(call => "{call.args.request.month}")
+    == ["2028-02", "2028-02", "2028-02"]
+}
+
 test "a save keeps a closing" {
   charge_february_to_april()
   close("2028-03-01")

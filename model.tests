@@ -2,7 +2,8 @@
 
 import time { Date, YearMonth }
 import ./dormancy {
-  ActivityKind, ClockJump, Explanation, Fault, Fee, Fees, Ledger, Money, Schedule, Terms, run_due,
+  Activity, ActivityKind, ClockJump, Explanation, Fault, Fee, Fees, Ledger, Money, Schedule, Terms,
+  run_due,
 }
 
 with dormancy
@@ -23,6 +24,9 @@ type Event =
   | nothing
   | use(ActivityKind)
   | late_check(Days)
+  | mistake(DaysAgo, Bool)  // This is true if it's withdrawn before the fees are run.
+  | withdraw(Size)          // Reports are counted back from the latest.
+  | resend(Size)
   | close(DaysAgo)
   | replace(Bool)  // This is false if only the ledger hears of it for now.
   | save
@@ -40,7 +44,8 @@ type Model {
   period: Period,
   sold_on: Date,
   balance: Money,
-  used_on: List<Date> = [],
+  reports: List<Activity> = [],
+  withdrawn: Map<Activity, YearMonth> = Map(),  // Each has the last month that had been sent.
   tried: Set<YearMonth> = Set(),
   charged: List<YearMonth> = [],
   closings: List<Closing> = [],
@@ -61,12 +66,18 @@ fn Model.period_start(self, month: YearMonth) -> Date {
   month.first_day().plus_months(-@period) else panic("these dates are recent")
 }
 
+fn Model.used_on(self, month: YearMonth) -> List<Date> {
+  @reports
+    .filter(report => month <= (@withdrawn.get(report) else month))
+    .map(report => time.date(report.at))
+}
+
 fn Model.was_used_before(self, month: YearMonth) -> Bool {
-  @used_on.any(date => @period_start(month) <= date < month.first_day())
+  @used_on(month).any(date => @period_start(month) <= date < month.first_day())
 }
 
 fn Model.is_dormant(self, month: YearMonth) -> Bool {
-  (@used_on + [@sold_on]).all(date => date < @period_start(month))
+  (@used_on(month) + [@sold_on]).all(date => date < @period_start(month))
 }
 
 fn Model.next_charge(self, after: YearMonth) -> YearMonth? {
@@ -90,11 +101,16 @@ fn Model.run(edit self, month: YearMonth) {
   }
 }
 
-type Call = report(Text, ActivityKind, Moment) | close(Text, Moment) | replace(Text, Text)
+type Call =
+  | report(Text, ActivityKind, Moment)
+  | withdraw(Text, Activity)
+  | close(Text, Moment)
+  | replace(Text, Text)
 
 fn Call.make(self) {
   match self {
     :report(number, kind, at) => Fees.report(number, kind, at)
+    :withdraw(number, report) => Fees.withdraw(number, report.kind, report.at)
     :close(number, at) => Fees.close(number, at)
     :replace(old_id, new_id) => Fees.replace(old_id, new_id)
   }
@@ -107,6 +123,10 @@ type Issuer {
   backup: Text,
   last_run: Moment? = none,
   backup_last_run: Moment? = none,
+  last_sent: YearMonth,  // This is as far as the schedule can know, and starts before any fee.
+  backup_last_sent: YearMonth,
+  withdrawn_since_backup: List<Activity> = [],
+  ruled_out: Set<YearMonth> = Set(),  // The fees that support has said won't be paid.
   calls: List<Call> = [],
   numbers: List<Text> = ["ann"],
   known: Size = 1,  // How many of those the schedule has been told of.
@@ -121,7 +141,14 @@ fn Issuer.new(fee: Fee, period: Period) -> Issuer {
   model = Model { fee, period, sold_on: time.date(Clock.now()), balance: 6.00 }
 
   Clock.advance(period * 30 * 24h)
-  Issuer { model, schedule: Fees.save(), backup: Fees.save(), may_close: each(false, true) }
+  Issuer {
+    model,
+    schedule: Fees.save(),
+    backup: Fees.save(),
+    last_sent: model.sold_on.year_month(),
+    backup_last_sent: model.sold_on.year_month(),
+    may_close: each(false, true),
+  }
 }
 
 fn Issuer.call(edit self, call: Call) {
@@ -153,7 +180,30 @@ fn Issuer.report_replacements(edit self) {
 
 fn Issuer.report(edit self, kind: ActivityKind, at: Moment) {
   @call(:report(@any_number(), kind, at))
-  @model.used_on.push(time.date(at))
+  @model.reports.push_unique(Activity { kind, at })
+}
+
+fn Issuer.earlier_report(self, back: Size) -> Activity? {
+  if @model.reports.is_empty() { return none }
+  @model.reports.reversed()[back % @model.reports.size]
+}
+
+fn Issuer.withdraw(edit self, report: Activity) {
+  @call(:withdraw(@any_number(), report))
+  if not @model.withdrawn.has(report) {
+    @withdrawn_since_backup.push(report)
+    @leave_out_of_unsent_fees(report)
+  }
+}
+
+// What support has said of those fees no longer holds, unless the ledger has let them off.
+fn Issuer.leave_out_of_unsent_fees(edit self, report: Activity) {
+  @model.withdrawn[report] = @last_sent
+  last_sent = @last_sent
+  @ruled_out.retain(
+    month => month <= last_sent
+      or Ledger.outcomes.any((key, outcome) => key.1 == month and outcome.cost() == 0)
+  )
 }
 
 fn Issuer.close(edit self, date: Date) {
@@ -187,6 +237,13 @@ fn Issuer.take_step(edit self, step: Step) {
       :nothing => {}
       :use(kind) => @use(kind)
       :late_check(days) => @report(:balance_check, Clock.now() - days * 24h)
+      :mistake(days, is_withdrawn) => {
+        report = Activity { kind: :purchase, at: Clock.now() - days * 24h }
+        @report(report.kind, report.at)
+        if is_withdrawn { @withdraw(report) }
+      }
+      :withdraw(back) => if @earlier_report(back) is some(report) { @withdraw(report) }
+      :resend(back) => if @earlier_report(back) is some(report) { @report(report.kind, report.at) }
       :close(days) => if @may_close { @close(time.date(Clock.now() - days * 24h)) }
       :replace(is_reported) => {
         @replace()
@@ -195,10 +252,14 @@ fn Issuer.take_step(edit self, step: Step) {
       :save => {
         @backup = Fees.save()
         @backup_last_run = @last_run
+        @backup_last_sent = @last_sent
+        @withdrawn_since_backup.clear()
       }
       :restore => {
         @last_run = @backup_last_run
+        @last_sent = @backup_last_sent
         for call in @calls { call.make() }
+        for report in copy @withdrawn_since_backup { @leave_out_of_unsent_fees(report) }
       }
       :deliver_held => Ledger.deliver_held()
     }
@@ -219,6 +280,7 @@ fn Issuer.take_step(edit self, step: Step) {
     for call in Ledger.post.calls[requests..] {
       expect call.args.request.card_id == @numbers[@known - 1]
       expect call.args.request.action is not :charge or @model.closings.is_empty()
+      @last_sent = max(@last_sent, call.args.request.month)
     }
 
     expect Ledger.balances.all((number, balance) => number == @newest() or balance == 0)
@@ -236,6 +298,23 @@ fn this_month() -> YearMonth { time.date(Clock.now()).year_month() }
 
 fn cost(month: YearMonth) -> Money {
   -Ledger.movements.filter(moved => moved.month == month).sum(moved => moved.amount)
+}
+
+// A withdrawal that's repeated on an older copy can't know of a refund that's still on its way. So
+// for a refund that nothing calls for any more, support goes by the ledger's last answer.
+fn Issuer.known_cost(self, month: YearMonth) -> Money {
+  is_forgotten = Ledger.outcomes.get((@newest(), month)) is some(:refunded(_, report))
+    and @model.withdrawn.get(report) is some(last_sent)
+    and last_sent < month
+    and not @model.was_used_before(month)
+    and not @model.was_closed_before(month)
+  if not is_forgotten { return cost(month) }
+
+  for call in reverse Ledger.post.calls {
+    if call.args.request.month == month and call.result is :posted(answer) { return answer.cost() }
+  }
+
+  panic("every month has been answered")
 }
 
 test "with a working ledger, the fees are exactly the model's" (
@@ -285,11 +364,11 @@ test "whatever fails, the holder isn't harmed and support is told the truth" (
       expect "{told}"
         == "There is no fee for {month}, because the card was closed on {time.date(closed_at)}."
     } else {
-      expect told.status is :settled(outcome) and outcome.cost() == cost(month)
+      expect told.status is :settled(outcome) and outcome.cost() == issuer.known_cost(month)
 
       verdict = if charges.is_empty() {
         "was not charged,"
-      } else if cost(month) == 0 {
+      } else if issuer.known_cost(month) == 0 {
         "was charged and then refunded,"
       } else {
         "was charged. The {period}-month"
@@ -314,7 +393,8 @@ test "whatever fails, the months after a closing get one request between them" (
   sent = Ledger.post.calls
     .map(call => call.args.request.month)
     .filter(month => issuer.model.is_past_closing(month))
-  repeats = steps.count(step => step.fault is not none or step.event is :restore)
+  repeats =
+    steps.count(step => step.fault is not none) + steps.count(step => step.event is :restore)
   expect Set.of(sent).size <= 1 and sent.size <= 1 + repeats
   if not issuer.model.closings.is_empty() {
     expect Schedule.restore(issuer.schedule).due_cards(Clock.now() + 3650 * 24h).is_empty()
@@ -333,7 +413,7 @@ test "whenever a holder asks, they're warned of each fee that they end up paying
   period: Period,
   steps: Steps,
 ) {
-  var issuer = Issuer.new(rate.fee, period), ruled_out = Set<YearMonth>()
+  var issuer = Issuer.new(rate.fee, period)
   for step in steps {
     issuer.take_step(step)
 
@@ -341,11 +421,11 @@ test "whenever a holder asks, they're warned of each fee that they end up paying
     schedule = Schedule.restore(issuer.schedule)
     for month in issuer.model.sold_on.year_month().through(next_month) {
       told = schedule.explain("ann", month, Clock.now())
-      if not warns_of_a_charge("{told}") { ruled_out.add(month) }
+      if not warns_of_a_charge("{told}") { issuer.ruled_out.add(month) }
     }
   }
 
   // Requests that were held up get there first, which is the worst order for the holder.
   issuer.take_step(Step { wait: 0, event: :deliver_held, fault: none })
-  for month in ruled_out { expect cost(month) == 0 }
+  for month in issuer.ruled_out { expect cost(month) == 0 }
 }

@@ -222,6 +222,28 @@ test "a withdrawal that's repeated on an older copy refunds no fee that came aft
   }
 }
 
+// To the older copy, this is just the same as the history above. NOTES.md has the open question.
+test "a refund that hasn't reached the ledger is only kept by a copy that has the withdrawal" {
+  sell()
+  older = Fees.save()
+  expect balance_on("2028-02-10") == 22.50
+  report("2027-09-20")
+  withdraw("2027-09-20")
+  Ledger.fail_next(:held_up)
+  expect run_due().size == 1
+
+  (saved, left, told): (Text, Money, Str) =
+    each((Fees.save(), 25.00, "was charged and then refunded"), (older, 22.50, "was charged. "))
+  with Fees = Schedule.restore(saved) {
+    report("2027-09-20")
+    withdraw("2027-09-20")
+    expect balance_on("2028-02-11") == left
+
+    Ledger.deliver_held()
+    expect balance_on("2028-02-12") == 25.00 and why("2028-02").contains(told)
+  }
+}
+
 // The previous version saved this after it had also been told of a balance check on 2027-09-05.
 const earlier_copy = `{"cards":{"A1":{"id":"A1","terms":{"monthly_fee":2.50,"dormant_months":12},`
   + `"sold_at":"2027-01-15T00:00:00.000Z","activities":[`
