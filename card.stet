@@ -54,6 +54,24 @@ pub type Card {
     or month_of(@sold_at) + @terms.dormant_months + @outcomes.size < month_count
   claim every index in 1..@outcomes.size { @outcomes[index - 1] is not :closed }
   claim @closed_at is not none or @outcomes.last() is not some(:closed)
+
+  // Each report counts, through its month's latest, until it's withdrawn. From then on it only
+  // counts for months that have been sent.
+  claim if @crowded is some(reports) {
+    every report in reports {
+      @activities.any(kept => month_of(kept.at) == month_of(report.at) and kept.at >= report.at)
+    }
+  }
+  claim if @withdrawn is some(all) {
+    every withdrawal in all {
+      not @activities.has(withdrawal.activity)
+        and not (@crowded is some(reports) and reports.has(withdrawal.activity))
+        and if withdrawal.last_sent is some(then) {
+          @last_sent is some(latest) and month_number(then) <= month_number(latest)
+        }
+    }
+  }
+  claim every method except [withdraw] { @withdrawn == old @withdrawn }
   claim every method {
     @id == old @id and @terms == old @terms and @sold_at == old @sold_at
   }
@@ -126,6 +144,31 @@ pub fn Card.has_report(self, activity: Activity) -> Bool {
 // Takes back a report, for the months that haven't yet been sent to the ledger.
 pub fn Card.withdraw(edit self, activity: Activity) {
   require @has_report(activity)
+
+  // Just that report goes, and it joins the earlier withdrawals.
+  claim every other: Activity {
+    @has_report(other) == (other != activity and (old self).has_report(other))
+  }
+
+  claim @withdrawals()
+    == (old self).withdrawals() + [Withdrawal { activity, last_sent: @last_sent }]
+  claim @outcomes == old @outcomes and @failed_try == old @failed_try
+
+  // It goes on counting for the months that have been sent or settled, so they end as they would
+  // have.
+  claim every month: MonthNumber {
+    @was_sent(month)
+      == ((old self).was_sent(month) or (not @outcomes.is_empty() and month < @scheduled_month()))
+  }
+
+  claim every month: MonthNumber {
+    if @was_sent(month) {
+      @must_be_free(month) == (old self).must_be_free(month)
+        and @is_dormant(month) == (old self).is_dormant(month)
+    }
+  }
+
+  claim @owes_refund() == (old self).owes_refund()
 
   // A copy that was saved before cards had `last_sent` doesn't count its settled months as sent.
   @last_sent = @sent_through()
@@ -445,6 +488,7 @@ pub fn Card.settle(edit self, month: MonthNumber, outcome: Outcome) {
   }
 
   claim @activities == old @activities and @failed_try is none
+  claim identical(@crowded, old @crowded)
 
   @failed_try = none
   index = month - @first_fee_month()

@@ -659,6 +659,21 @@ test "a copy whose numbers or closing don't match its cards is refused" {
   expect Schedule.restore(damaged) fails json.Error { .. }
 }
 
+test "a copy whose reports and withdrawals contradict each other is refused" {
+  sell("ann")
+  for at in ["2027-06-05", "2027-06-20", "2072-06-10"] { Fees.report("ann", :reload, moment(at)) }
+  run_months("2028-02", "2028-02")
+  Fees.withdraw("ann", :reload, moment("2072-06-10"))
+  saved = Fees.save()
+  damaged: Text = each(
+    saved.replace("2027-06-05", "2027-07-05"),
+    saved.replace("2027-06-05", "2027-06-25"),
+    saved.replace("2072-06-10", each("2027-06-05", "2027-06-20")),
+    saved.replace(`"last_sent":"2028-02"}]`, `"last_sent":"2028-03"}]`),
+  )
+  expect Schedule.restore(damaged) fails json.Error { .. }
+}
+
 test "outcomes that were stored before cards could be closed still load" {
   used = Activity { kind: :reload, at: moment("2028-01-31") }
   activity = `{"kind":"reload","at":"2028-01-31T00:00:00.000Z"}`

@@ -40,6 +40,7 @@ pub fn total_change(fee: Fee, deliveries: [Delivery]) -> Money {
 // so each may be lost, repeated or overtaken.
 pub type Event =
   | report(Activity)
+  | withdraw(Activity)
   | close(Moment)
   | send(Moment)          // A run asks for the card's next request.
   | deliver(Size, Money)  // A request reaches the ledger, where the card has this balance.
@@ -114,6 +115,7 @@ pub fn play(start: Card, month: YearMonth, events: [Event], now: Moment) -> Endi
 
     match event {
       :report(activity) => card.report(activity)
+      :withdraw(activity) => if card.has_report(activity) { card.withdraw(activity) }
       :close(at) => card.close(at)
       :send(at) => if card.start_request(at) is some(request) and request.month == month {
         sent.push(request)
@@ -144,6 +146,7 @@ pub fn play(start: Card, month: YearMonth, events: [Event], now: Moment) -> Endi
 // Something that can happen to a card, or to its fee for any month.
 pub type Step =
   | report(Activity)
+  | withdraw(Activity)
   | close(Moment)
   | send(Moment)
   | deliver(Size, Money)
@@ -188,6 +191,7 @@ pub fn play_with_restores(start: Card, steps: [Step], now: Moment) -> History {
 
     match step {
       :report(activity) => card.report(activity)
+      :withdraw(activity) => if card.has_report(activity) { card.withdraw(activity) }
       :close(at) => card.close(at)
       :send(at) => if card.start_request(at) is some(request) { sent.push(request) }
       :deliver(index, balance) => if sent.get(index) is some(request) {
@@ -246,15 +250,15 @@ spec fn has_passed(months: Int, since: Moment, now: Moment) -> Bool {
   time.date(since).plus_months(months) is some(last_day) and last_day < time.date(now)
 }
 
-// No charge is requested until the disclosed period has passed since the sale and every activity,
-// or once the card has been closed.
+// No charge is requested until the disclosed period has passed since the sale and every report
+// that stands, or once the card has been closed.
 pub proof fn a_charge_waits_for_the_whole_period(card: Card, now: Moment) {
   require card.next_request(now) is some(request) and request.action is :charge
 
   claim card.closed_at is none
   claim has_passed(card.terms.dormant_months, card.sold_at, now)
-  claim every activity in card.activities {
-    has_passed(card.terms.dormant_months, activity.at, now)
+  claim every activity: Activity {
+    if card.has_report(activity) { has_passed(card.terms.dormant_months, activity.at, now) }
   }
 }
 
@@ -267,10 +271,17 @@ pub proof fn months_agree_with_dates(card: Card, month: YearMonth) {
   claim month_of(due_at) == month_number(month)
   claim (month_number(month) >= card.first_fee_month()) == has_passed(period, card.sold_at, due_at)
   claim card.was_closed_by(month_number(month)) == (card.closed_at is some(at) and at <= due_at)
-  claim card.was_used_in_period(month_number(month)) == card.activities.any(
-    activity => time.date(activity.at) < month.first_day()
-      and not has_passed(period, activity.at, due_at)
-  )
+  claim card.was_used_in_period(month_number(month))
+    == (card.activities.any(activity => is_in_period(period, activity.at, month))
+      or card.withdrawals().any(
+        withdrawal => withdrawal.last_sent is some(last)
+          and month <= last
+          and is_in_period(period, withdrawal.activity.at, month)
+      ))
+}
+
+spec fn is_in_period(months: Int, at: Moment, month: YearMonth) -> Bool {
+  time.date(at) < month.first_day() and not has_passed(months, at, month.first_day().start_of_day())
 }
 
 // In elapsed time, a disclosed year is never short, whatever the leap days or the time of day.
@@ -279,7 +290,9 @@ pub proof fn a_year_is_at_least_365_days(card: Card, now: Moment) {
   require card.next_request(now) is some(request) and request.action is :charge
 
   claim now - card.sold_at > 365 * 24h
-  claim every activity in card.activities { now - activity.at > 365 * 24h } by {
+  claim every activity: Activity {
+    if card.has_report(activity) { now - activity.at > 365 * 24h }
+  } by {
     thirteen_months_apart(activity.at, now)
   }
 

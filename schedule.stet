@@ -36,6 +36,24 @@ pub port type Schedule {
     }
   }
 
+  // Nothing but a withdrawal takes back a report, and nothing undoes a withdrawal.
+  claim every method except [withdraw] {
+    every id, card in old @cards {
+      @cards[id].withdrawals() == card.withdrawals() and every activity: Activity {
+        if card.has_report(activity) { @cards[id].has_report(activity) }
+      }
+    }
+  }
+  claim every method {
+    every id, card in old @cards {
+      every activity: Activity {
+        if card.has_withdrawn(activity) {
+          @cards[id].has_withdrawn(activity) and not @cards[id].has_report(activity)
+        }
+      }
+    }
+  }
+
   // Only the issuer closes a card. It's never reopened, and its closing never gets later.
   claim every method except [close] {
     every id, card in old @cards { @cards[id].closed_at == card.closed_at }
@@ -150,11 +168,41 @@ pub fn Schedule.restore(saved: Str) -> Schedule fails json.Error {
 
   proof maps_go_by_entries()
   restored = json.decode_saved<Schedule>(saved)
+  prove every schedule: Schedule {
+    if json.is_copy(restored, schedule) { identical(restored, schedule) }
+  } by {
+    a_copy_is_identical(restored, schedule)
+  }
 
   // A missing period has just been read as the usual one. A copy that isn't what `save` would write
   // may only have been reformatted, so it's refused if it lacks one.
   if restored.save() != saved { _ = json.decode<SavedPeriods>(saved) }
   restored
+}
+
+proof fn a_copy_is_identical(got: Schedule, saved: Schedule) {
+  claim if json.is_copy(got, saved) { identical(got, saved) }
+
+  maps_go_by_entries()
+  if json.is_copy(got, saved) {
+    spec ours = got.cards.entry_list()
+    spec theirs = saved.cards.entry_list()
+    prove ours.size == theirs.size
+    prove every i in 0..ours.size { identical(ours[i], theirs[i]) } by {
+      a_card_is_identical(ours[i].value, theirs[i].value)
+    }
+
+    prove identical(ours, theirs)
+    prove identical(got.cards, saved.cards)
+    prove identical(got.queue, saved.queue)
+    prove identical(got.numbers, saved.numbers)
+  }
+}
+
+proof fn a_card_is_identical(got: Card, saved: Card) {
+  claim if json.is_copy(got, saved) { identical(got, saved) }
+
+  maps_go_by_entries()
 }
 
 spec fn has_every_period(saved: Str) -> Bool {
@@ -217,7 +265,9 @@ pub fn Schedule.report(edit self, card_id: Str, kind: ActivityKind, at: Moment) 
 
   claim never panics
   claim succeeds == (is_in_range(at) and (old @cards).has(id))
-  claim if succeeds and not is_withdrawn { @cards[id].was_used_in(month_of(at)) }
+  claim if succeeds and not is_withdrawn {
+    @cards[id].was_used_in(month_of(at)) and @cards[id].has_report(Activity { kind, at })
+  }
 
   // Just that activity is recorded, and on that card alone.
   claim if succeeds and not is_withdrawn {
@@ -245,7 +295,41 @@ pub fn Schedule.report(edit self, card_id: Str, kind: ActivityKind, at: Moment) 
 // the ledger are decided without it, and the rest end as they would have. Repeating the same call
 // changes nothing.
 pub fn Schedule.withdraw(edit self, card_id: Str, kind: ActivityKind, at: Moment) fails Refusal {
+  spec id = (old self).first_number(card_id)
+  spec report = Activity { kind, at }
+  spec is_repeat = (old @cards).get(id) is some(card) and card.has_withdrawn(report)
+
   claim never panics
+  claim succeeds == (is_repeat or ((old @cards).get(id) is some(card) and card.has_report(report)))
+  claim if fails or is_repeat { identical(self, old self) }
+
+  // Just that report is withdrawn, and from that card alone.
+  claim if succeeds {
+    @cards[id].has_withdrawn(report) and every other: Activity {
+      @cards[id].has_report(other) == (other != report and (old @cards)[id].has_report(other))
+    }
+  }
+
+  claim every other: Text {
+    other == id or identical(@cards.get(other), (old @cards).get(other))
+  }
+
+  // The fees that have been sent or settled end as they would have, and no other is called sent.
+  claim if succeeds {
+    @cards[id].outcomes == (old @cards)[id].outcomes
+      and @cards[id].owes_refund() == (old @cards)[id].owes_refund()
+  }
+
+  claim if succeeds {
+    every month: MonthNumber {
+      if (old @cards)[id].was_sent(month) or (old @cards)[id].outcome(month) is not none {
+        @cards[id].must_be_free(month) == (old @cards)[id].must_be_free(month)
+          and @cards[id].is_dormant(month) == (old @cards)[id].is_dormant(month)
+      } else {
+        month < @cards[id].first_fee_month() or not @cards[id].was_sent(month)
+      }
+    }
+  }
 
   activity = Activity { kind, at }
   edit card = @cards.get(@first_number(card_id)) else fail :unknown_card
