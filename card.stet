@@ -143,7 +143,7 @@ pub fn Card.has_report(self, activity: Activity) -> Bool {
 
 // Takes back a report, for the months that haven't yet been sent to the ledger.
 pub fn Card.withdraw(edit self, activity: Activity) {
-  require @has_report(activity)
+  proved require @has_report(activity)
 
   // Just that report goes, and it joins the earlier withdrawals.
   claim every other: Activity {

@@ -3,7 +3,7 @@
 import time { YearMonth }
 import ./card { Card }
 import ./explanation { explain }
-import ./months { month_number, month_of }
+import ./months { MonthNumber, month_count, month_number, month_of }
 import ./posting { Action, FailedTry, Outcome, Request }
 import ./terms { Activity, Fee, Money }
 
@@ -48,13 +48,14 @@ pub type Event =
   | give_up(FailedTry)
   | other_month(Request, Outcome)
 
-data Reply { request: Request, answer: Outcome }
+pub data Reply { request: Request, answer: Outcome }
 
-pub data Ending { card: Card, taken: Money, was_sent: Bool, has_refused: Bool }
+pub data Ending { card: Card, taken: Money, was_sent: Bool, has_refused: Bool, was_promised: Bool }
 
 // Plays out a month between a card and a ledger that follows `apply`, from before its first
-// request. Returns the card, the money that the holder is out of, whether any request was sent, and
-// whether any answer was taken for a bad one. Support then asks at `now`, which may be any time.
+// request. Returns the card, the money that the holder is out of, whether any request was sent,
+// whether any answer was taken for a bad one, and whether the fee was ever due to be waived or
+// refunded once it had been sent. Support then asks at `now`, which may be any time.
 pub fn play(start: Card, month: YearMonth, events: [Event], now: Moment) -> Ending {
   spec number = month_number(month)
 
@@ -76,9 +77,13 @@ pub fn play(start: Card, month: YearMonth, events: [Event], now: Moment) -> Endi
     result.taken == 0 or events.any(event => event is :send(at) and at > now)
   }
 
+  // No withdrawal takes that away from a fee that has been sent.
+  claim if result.was_promised { result.card.must_be_free(number) }
+
   var card = copy start, sent = List<Request>(), replies = List<Reply>(), has_refused = false
-  var held: Outcome? = none, taken: Money = 0
+  var held: Outcome? = none, taken: Money = 0, was_promised = false
   for event in events {
+    invariant if was_promised { sent.size > 0 and card.must_be_free(number) }
     invariant not has_refused and taken == (held?.cost() else 0)
 
     // The ledger has only heard of a month that has come up, and only refunded what had to be.
@@ -138,9 +143,11 @@ pub fn play(start: Card, month: YearMonth, events: [Event], now: Moment) -> Endi
         card.settle(month_number(request.month), answer)
       }
     }
+
+    if sent.size > 0 and card.action_for(month_number(month), now).refunds() { was_promised = true }
   }
 
-  Ending { card, taken, was_sent: sent.size > 0, has_refused }
+  Ending { card, taken, was_sent: sent.size > 0, has_refused, was_promised }
 }
 
 // Something that can happen to a card, or to its fee for any month.
@@ -155,10 +162,10 @@ pub type Step =
   // The card goes back to any earlier copy, and forgets all that has happened since.
   | restore(Size)
 
-pub data History { card: Card, held: Map<Int, Outcome> }
+pub data History { card: Card, held: Map<Int, Outcome>, replies: List<Reply> }
 
-// Plays out all of a new card's months, up to `now`. Returns the card, and the outcome that the
-// ledger holds for each month.
+// Plays out all of a new card's months, up to `now`. Returns the card, the outcome that the ledger
+// holds for each month, and every answer that it gave.
 pub fn play_with_restores(start: Card, steps: [Step], now: Moment) -> History {
   spec first = start.first_fee_month()
 
@@ -175,6 +182,11 @@ pub fn play_with_restores(start: Card, steps: [Step], now: Moment) -> History {
     every month, outcome in result.held {
       outcome.cost() == 0 or not result.card.must_be_free(month)
     }
+  }
+
+  // A month that the ledger has waived, canceled or refunded is never charged afterward.
+  claim every reply in result.replies {
+    reply.answer.cost() > 0 or result.held.get(month_number(reply.request.month)) == reply.answer
   }
 
   var card = copy start, copies = List<Card>(), held = Map<Int, Outcome>()
@@ -209,7 +221,7 @@ pub fn play_with_restores(start: Card, steps: [Step], now: Moment) -> History {
     }
   }
 
-  History { card, held }
+  History { card, held, replies }
 }
 
 // Whether each of a card's outcomes is what the ledger holds or once held.
@@ -241,6 +253,49 @@ pub fn close_out(take card: Card, now: Moment, balance: Money) -> Card {
     if card.accepts(request, answer) { card.settle(month_number(request.month), answer) }
   }
 
+  card
+}
+
+// A fee that hasn't been sent goes by the reports that stand, and by no other.
+pub proof fn an_unsent_fee_ignores_withdrawn_reports(
+  card: Card,
+  month: MonthNumber,
+  from: Int,
+  until: Int,
+) {
+  require not card.was_sent(month)
+
+  claim card.was_used_between(month, from, until) == any report: Activity {
+    card.has_report(report) and from <= month_of(report.at) < until
+  }
+
+  claim if card.latest_activity(month, from, until) is some(latest) {
+    card.has_report(latest) and every report: Activity {
+      if card.has_report(report) and from <= month_of(report.at) < until { report.at <= latest.at }
+    }
+  }
+}
+
+// Makes a report, withdraws it and makes it again. A fee that hasn't been sent is then decided
+// as it was at the start.
+pub fn take_back(start: Card, mistake: Activity, month: MonthNumber) -> Card {
+  require not start.has_report(mistake) and not start.has_withdrawn(mistake)
+  require month >= start.scheduled_month() and not start.was_sent(month)
+
+  claim result.is_dormant(month) == start.is_dormant(month)
+  claim result.must_be_free(month) == start.must_be_free(month)
+
+  var card = copy start
+  card.report(mistake)
+  card.withdraw(mistake)
+  card.report(mistake)
+
+  spec from = month - start.terms.dormant_months
+  prove every report: Activity { card.has_report(report) == start.has_report(report) }
+  proof an_unsent_fee_ignores_withdrawn_reports(start, month, from, month)
+  proof an_unsent_fee_ignores_withdrawn_reports(card, month, from, month)
+  proof an_unsent_fee_ignores_withdrawn_reports(start, month, from, month_count)
+  proof an_unsent_fee_ignores_withdrawn_reports(card, month, from, month_count)
   card
 }
 

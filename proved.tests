@@ -27,3 +27,19 @@ test "a played card can be charged, restored, closed and refunded" {
   ended = close_out(played.card, now, 25.00)
   expect ended.outcomes == [:refunded_on_closing(2.50), :closed]
 }
+
+test "a played month is still refunded after its report is withdrawn" {
+  card = Card.new("ann", Terms { monthly_fee: 2.50 }, moment("2027-01-15"))
+  now = moment("2028-02-01")
+  late = Activity { kind: :purchase, at: moment("2028-01-31") }
+  mistake: List<Event> = [:report(late), :withdraw(late)]
+  run: List<Event> = [:send(now), :deliver(0, 25.00), :reply(0)]
+  refund: List<Event> = [:send(now), :deliver(1, 22.50), :reply(1)]
+
+  refunded = play(card, month("2028-02"), run + mistake + refund, now)
+  expect refunded.was_promised and refunded.card.outcomes == [:refunded(2.50, late)]
+
+  charged = play(card, month("2028-02"), mistake + run + refund, now)
+  expect not charged.was_promised and charged.taken == 2.50
+  expect take_back(card, late, month_of(now)).next_request(now) == card.next_request(now)
+}
