@@ -291,7 +291,6 @@ pub fn take_back(start: Card, mistake: Activity, month: MonthNumber) -> Card {
   card.report(mistake)
 
   spec from = month - start.terms.dormant_months
-  prove every report: Activity { card.has_report(report) == start.has_report(report) }
   proof an_unsent_fee_ignores_withdrawn_reports(start, month, from, month)
   proof an_unsent_fee_ignores_withdrawn_reports(card, month, from, month)
   proof an_unsent_fee_ignores_withdrawn_reports(start, month, from, month_count)

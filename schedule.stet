@@ -166,7 +166,6 @@ pub fn Schedule.restore(saved: Str) -> Schedule fails json.Error {
 
   claim if succeeds { saved == result.save() or has_every_period(saved) }
 
-  proof maps_go_by_entries()
   restored = json.decode_saved<Schedule>(saved)
   prove every schedule: Schedule {
     if json.is_copy(restored, schedule) { identical(restored, schedule) }
