@@ -2,15 +2,15 @@
 
 ## Open questions about the spec
 1. **Can you repeat a card's reports for a month, when you withdraw one that was saved before withdrawals came in?** Those copies kept only each month's latest report, and don't show whether there were others. If a real purchase came earlier in the same month as the mistaken one, the schedule no longer has it, and rule 1 only holds once you report it again. Refusing these withdrawals would have refused the two that you asked for, so they're accepted.
-2. **Is it enough to save after each withdrawal?** A withdrawal that's repeated on an older copy can't tell which fees were sent between the save and the first withdrawal, so it takes them for unsent. What the ledger has settled stands. But a refund or a waiver for such a month that hadn't reached the ledger by the restore is lost. Making it anyway would also refund fees that were rightly charged after the withdrawal. To tell the two apart, the call would need the time of the first withdrawal.
+2. **Is it enough to save after each withdrawal?** A withdrawal that's repeated on an older copy can't tell which fees were sent between the save and the first withdrawal, so it takes them for unsent. What the ledger has settled stands. But a refund or a waiver for such a month that hadn't reached the ledger by the restore isn't sent again. Making it anyway would also refund fees that were rightly charged after the withdrawal. To tell the two apart, the call would need the time of the first withdrawal.
 
 ## Rules that must always hold
-1. If I made a purchase, a reload or a balance check in the dormant period before a fee came due, that fee costs me nothing. A report that has been withdrawn was none of mine.
+1. If I made a purchase, a reload or a balance check in the dormant period before a fee came due, that fee costs me nothing. A report that was withdrawn before the fee was sent doesn't count.
 2. No fee is taken until the whole disclosed period has passed since my card was sold.
 3. A fee never takes more than is on my card, so my balance never goes negative.
 4. I'm charged at most once for any month, however often the fee is retried.
 5. A charge is exactly the amount that was printed when my card was sold, and never a later rate.
-6. Support never tells me that a fee wasn't taken when it was, or that it won't be when it still can. Only a withdrawal, before the fee is sent, takes back a waiver that was planned.
+6. Support never tells me that a fee wasn't taken when it was, or that it won't be when it still can. Only a withdrawal changes that answer, for a fee that it takes for unsent.
 7. A run whose clock is more than 35 days past the last run or confirmation moves no money.
 8. Other people's stuck cards can't hold up my refund for good.
 9. Support never tells me that a fee isn't due once it has been sent for collection.
