@@ -148,3 +148,54 @@ test "stuck cards don't hold up a caller's own tasks either" {
 
   expect Ledger.balances["ann"] == 22.50
 }
+
+// Never answers for a stuck card, and takes this long for any other.
+type BusyLedger { wait: Duration }
+
+BusyLedger is Ledger {
+  fn post(self, request: Request) -> Ledger.post {
+    _ = tasks.sleep(if request.card_id.starts_with("stuck") { 1h } else { @wait })
+    if tasks.is_canceled() { :canceled } else { Ledger.post(request) }
+  }
+}
+
+fn report_late(card_id: Str) { Fees.report(card_id, :purchase, moment("2028-01-20")) }
+
+// Charges all of these cards for February, and leaves a refund owed to the stuck ones and Ann.
+fn owe_refunds(healthy: Int, stuck: Int) {
+  owed = List.filled_by(stuck, index => "stuck {index}") + ["ann"]
+  for index in 0..healthy { sell("healthy {index}") }
+  for card_id in owed { sell(card_id) }
+
+  Clock.set("2028-02-02")
+  expect run_due().is_empty() and Ledger.balances["ann"] == 22.50
+  for card_id in owed { report_late(card_id) }
+}
+
+test "a refund gets past stuck cards when several tasks share each run" {
+  (stuck, workers, limit, wait) = each((5, 2, 31s, 2s), (33, 2, 245s, 10s), (61, 8, 100s, 15s))
+  owe_refunds(0, stuck)
+
+  var saved = Fees.save()
+  is_restored = each(false, true)
+  with Ledger = BusyLedger { wait } {
+    for _ in 0..2 * stuck + 1 {
+      Clock.advance(5m)
+      if is_restored {
+        with Fees = Schedule.restore(saved) {
+          run_with_tasks(workers, limit)
+          saved = Fees.save()
+        }
+      } else {
+        run_with_tasks(workers, limit)
+      }
+    }
+  }
+
+  expect Ledger.balances["ann"] == 25.00
+}
+
+fn run_with_tasks(workers: Int, limit: Duration) {
+  due = Fees.due_cards(Clock.now())
+  _ = tasks.within(limit, () => tasks.map(due, workers, card_id => run_card(card_id)))
+}
