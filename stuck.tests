@@ -199,3 +199,17 @@ fn run_with_tasks(workers: Int, limit: Duration) {
   due = Fees.due_cards(Clock.now())
   _ = tasks.within(limit, () => tasks.map(due, workers, card_id => run_card(card_id)))
 }
+
+test "a refund gets past a stuck card while other refunds keep coming ahead of it" {
+  owe_refunds(100, 1)
+  stop = each(Stop.all)
+  with Ledger = BusyLedger { wait: 2s } {
+    for run in 0..3 {
+      Clock.advance(5m)
+      report_late("healthy {run}")
+      run_for(31s, stop)
+    }
+  }
+
+  expect Ledger.balances["ann"] == 25.00
+}
