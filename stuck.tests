@@ -46,7 +46,7 @@ table Wait | time: Duration {
   endless  | 60s
 }
 
-// Takes its time over each card, and then fails for all but Ann's.
+// Takes its time over each card, and then fails for all but Ann's and the healthy ones.
 type SlowLedger { waits: Map<Text, Duration>, reports_cancel: Bool }
 
 SlowLedger is Ledger {
@@ -56,7 +56,8 @@ SlowLedger is Ledger {
       return if @reports_cancel { :canceled } else { :failed("stopped") }
     }
 
-    if request.card_id == "ann" { Ledger.post(request) } else { :failed("stuck") }
+    is_healthy = request.card_id == "ann" or request.card_id.starts_with("healthy")
+    if is_healthy { Ledger.post(request) } else { :failed("stuck") }
   }
 }
 
@@ -65,12 +66,14 @@ type Stop = deadline | cancel
 type Spare = Int where 0 <= it <= 12
 type Tick = Int where -1 <= it <= 1
 
-fn run_for(limit: Duration, stop: Stop) {
+fn stop_after<E>(limit: Duration, stop: Stop, run: fn() fails E) fails E {
   match stop {
-    :deadline => _ = tasks.within(limit, () => run_due())
-    :cancel => _ = tasks.cancel_when(() => run_due(), () => _ = tasks.sleep(limit))
+    :deadline => _ = tasks.within(limit, () => run())
+    :cancel => tasks.cancel_when(() => run(), () => _ = tasks.sleep(limit))
   }
 }
+
+fn run_for(limit: Duration, stop: Stop) { stop_after(limit, stop, () => _ = run_due()) }
 
 // Each run is long enough for Ann's request, if that has the run to itself. The clock may stand
 // still or go back, and between runs the schedule is kept in a database that reorders it.
@@ -209,6 +212,86 @@ test "a refund gets past a stuck card while other refunds keep coming ahead of i
       report_late("healthy {run}")
       run_for(31s, stop)
     }
+  }
+
+  expect Ledger.balances["ann"] == 25.00
+}
+
+// How the cards of a run are shared out.
+type Sharing =
+  | one_run     // It's just `run_due`.
+  | whole_runs  // Each task calls `run_due`, a little after the one before.
+  | pool        // Each task takes the list's next card.
+  | parts       // Each task takes one part of the list, and gives up once it's stopped.
+
+type Workers = Int where 1 <= it <= 4
+type Few = Int where 0 <= it <= 20
+
+data Runs { sharing: Sharing, workers: Workers, stop: Stop, limit: Duration }
+
+fn Runs.make_one(self) {
+  due = Fees.due_cards(Clock.now())
+  match @sharing {
+    :one_run => run_for(@limit, @stop)
+    :whole_runs => _ = tasks.map_index(@workers, index => {
+      _ = tasks.sleep(index / 2 * 5s)
+      run_for(@limit, @stop)
+    })
+    :pool => stop_after(@limit, @stop, () => _ = tasks.map(due, @workers, id => run_card(id)))
+    :parts => stop_after(@limit, @stop, () => {
+      size = max(due.size.ceil_div(@workers), 1)
+      _ = tasks.map_index(due.size.ceil_div(size), index => {
+        for card_id in due[index * size..].first_items(size) {
+          if not tasks.is_canceled() { _ = run_card(card_id) }
+        }
+      })
+    })
+  }
+}
+
+// Ann's report comes after some runs, or else her card is stuck too for those. A healthy card may
+// need a refund before each run. Her request always fits in a run, but maybe only if it goes first.
+test "however runs are shared and stopped, each stuck card costs a refund two runs at most" (
+  ahead: Waits,
+  behind: Waits,
+  is_slow: Bool,
+  spare: Spare,
+  sharing: Sharing,
+  workers: Workers,
+  stop: Stop,
+  earlier_runs: Few,
+  was_stuck: Bool,
+  is_busy: Bool,
+  tick: Tick,
+) {
+  needed = if is_slow { 15s } else { 2s }
+  runs = Runs { sharing, workers, stop, limit: needed + 1s + spare * 5s }
+  most_runs = 2 * (ahead.size + behind.size) + 1
+
+  var waits = Map<Text, Duration>()
+  for run in 0..most_runs { waits["healthy {run}"] = 10ms }
+  for index, wait in ahead { waits["stuck ahead {index}"] = wait.time }
+  waits["ann"] = needed
+  for index, wait in behind { waits["stuck behind {index}"] = wait.time }
+  for card_id, _ in waits { sell(card_id) }
+
+  Clock.set("2028-02-15")
+  expect run_due().is_empty()
+  for card_id, _ in waits {
+    if card_id.starts_with("stuck") or (card_id == "ann" and was_stuck) { report_late(card_id) }
+  }
+
+  var saved = Fees.save()
+  for run in -earlier_runs..most_runs {
+    Ledger.is_down = run < 0
+    with Fees = Schedule.restore(saved), Ledger = SlowLedger { waits, reports_cancel: true } {
+      if run == 0 { report_late("ann") }
+      if run >= 0 and is_busy { report_late("healthy {run}") }
+      runs.make_one()
+      saved = Fees.save()
+    }
+
+    Clock.advance(tick * 5m)
   }
 
   expect Ledger.balances["ann"] == 25.00
