@@ -49,7 +49,8 @@
 - A confirmation sets the last run's time, even to an earlier one. A run never moves it back.
 - A month that the balance didn't cover isn't tried again, and the next month is tried as usual.
 - A card's refunds and older months are settled before its current fee, so a failure there holds that fee up. Other cards go on, unless the run is stopped.
-- A run first tries the latest card to fail once more, in case the last run was stopped during its try. Then come the cards that aren't failing, and then the rest, starting with the one that has waited longest.
+- Cards that aren't failing go before those that are, which start with the one whose last try was longest ago. A canceled try doesn't send a card to the back.
+- One card may have first place, ahead of them all, so that it gets a whole run. It keeps that until it's answered, or has failed in two runs. After those failures it passes to a due card that isn't failing, and the failing card that has waited longest for it heads the other failing ones. When first place is free, a card takes it by failing, but doesn't get it a second time ahead of that one.
 - A charge stands if it was the right one when it came due, even if a delay meant that the ledger took it after the month had ended.
 - The ledger has 30 seconds to answer a request.
 - The package needs no grant but the clock. So a request that's interrupted by the caller's own cancel or deadline can be reported as the ledger's timeout. It's retried all the same.

@@ -55,11 +55,11 @@ pub fn run_due() -> List<FailedTry> fails ClockJump uses Clock, Fees, Ledger {
   claim before Fees.due_cards(now) { last Clock.now returned reading and reading == now }
   claim if succeeds {
     (result.last() is some(failure) and failure.problem is :canceled)
-      or (last Fees.due_cards returned due and every id in due { run_card(id) called })
+      or (last Fees.due_cards returned due and every id in due { run_card(id, _) called })
   }
 
   claim if succeeds {
-    every run_card(_) returned tried {
+    every run_card(_, _) returned tried {
       if tried is some(failure) { result.has(failure) }
     }
   }
@@ -74,22 +74,22 @@ pub fn run_due() -> List<FailedTry> fails ClockJump uses Clock, Fees, Ledger {
 
   var failures = List<FailedTry>()
   for index, card_id in Fees.due_cards(now) {
-    failure =
-      (run_card(card_id) catch Refusal(_) { panic("a card is never dropped") }) else continue
+    failure = (run_card(card_id, may_be_first: index == 0) catch Refusal(_) {
+      panic("a card is never dropped")
+    }) else continue
+
     failures.push(failure)
-    if failure.problem is :canceled {
-      // The first card has had the whole run, and would otherwise have every later one too.
-      if index == 0 { Fees.end_turn(card_id) }
-      break
-    }
+    if failure.problem is :canceled { break }
   }
 
   failures
 }
 
 // Settles whatever is due for one card, or returns the try that failed. Runs may overlap, even for
-// the same card. It counts as a run, and is refused as `run_due` is.
-pub fn run_card(card_id: Str) -> FailedTry? fails Refusal | ClockJump uses Clock, Fees, Ledger {
+// the same card. It counts as a run, and is refused as `run_due` is. If several runs work through
+// `due_cards` at once, set `may_be_first` to false for all but the first card on each one's list.
+pub fn run_card(card_id: Str, may_be_first: Bool = true) -> FailedTry? fails Refusal | ClockJump
+    uses Clock, Fees, Ledger {
   // Each request is the schedule's latest decision, and only the ledger's answer to it is recorded.
   claim before Ledger.post(sent) { last Fees.next_request returned some(next) and next == sent }
   claim before Fees.settle(settled, outcome) {
@@ -132,9 +132,7 @@ pub fn run_card(card_id: Str) -> FailedTry? fails Refusal | ClockJump uses Clock
 
     failure = FailedTry { card_id: request.card_id, month: request.month, at: Clock.now(), problem }
     Fees.note_failure(failure)
-
-    // A canceled request may never have reached the ledger, so that card keeps its place.
-    if problem is not :canceled { Fees.end_turn(card_id) }
+    Fees.end_turn(failure, may_be_first)
     return failure
   }
 

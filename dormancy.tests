@@ -544,8 +544,9 @@ fn schedule_of(cards: Map<Text, DrawnCard>) -> Schedule {
       request = schedule.next_request(card_id, at) else panic("every period has passed")
       if drawn.progress is :charged { expect schedule.settle(request, :charged(drawn.fee)) }
       if drawn.progress is :failed {
-        schedule.note_failure(FailedTry { card_id, month: request.month, at, problem: :timed_out })
-        schedule.end_turn(card_id)
+        failure = FailedTry { card_id, month: request.month, at, problem: :timed_out }
+        schedule.note_failure(failure)
+        for _ in 0..2 { schedule.end_turn(failure, may_be_first: true) }
       }
     }
 

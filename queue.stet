@@ -1,39 +1,88 @@
 // The order in which due cards are taken, so that those that keep failing can't hold up the rest.
+//
+// A run may be stopped at any time, and a try that's cut short looks just like a stuck one. Only
+// the first card on the list is sure of a whole run. So besides sending failed cards to the back,
+// this passes first place around. Nothing takes it from a card but an answer, or a run there.
 
 import json { Json }
 
 type Turn = Int where it >= 0
 
 pub type Queue {
-  // When each card that's failing last had its turn. These are counted, and not timed, so that a
-  // clock that stands still or goes back can't upset the order.
+  // When each card that's failing last had its turn, or 0 if its tries have all been canceled.
+  // These are counted, and not timed, so that a clock that stands still or goes back can't upset
+  // the order.
   turns: Map<Text, Turn>,
   last_turn: Turn,
 
-  // A run may have been stopped during its last try, which looks just like a timeout. So the latest
-  // card to fail gets one more try, with a whole run ahead of it.
   goes_first: Text?,
+
+  // When each card that's failing last had a run in first place.
+  went_first: Map<Text, Turn>?,
+
+  // The failing card that has waited longest for first place. No other gets it again before this.
+  next_up: Text?,
 }
   claim every _, turn in @turns { turn <= @last_turn }
 
 pub Queue is Json
 
-pub fn Queue.new() -> Queue { Queue { turns: Map(), last_turn: 0, goes_first: none } }
+pub fn Queue.new() -> Queue {
+  Queue { turns: Map(), last_turn: 0, goes_first: none, went_first: none, next_up: none }
+}
 
 // A card with a lower place is taken sooner.
 pub fn Queue.place(self, card_id: Str) -> Int {
-  if @goes_first == card_id { -1 } else { @turns.get(card_id) else 0 }
+  turn = @turns.get(card_id) else 0
+  if @goes_first == card_id { return -2 }
+  if turn == 0 { return -1 }
+  if @next_up == card_id { 0 } else { turn }
 }
 
-// Puts a card whose try has failed behind all the others, once it has had its one more try.
-pub fn Queue.end_turn(edit self, card_id: Str) {
-  @last_turn = @last_turn.saturating_add(1)  // Only an edited copy could be near the limit.
-  @turns[card_id] = @last_turn
-  @goes_first = if @goes_first == card_id { none } else { card_id }
+// The cards that have first place, or are next for it.
+pub fn Queue.leaders(self) -> List<Text> { [@goes_first, @next_up].filter_map(id => id) }
+
+fn Queue.last_went_first(self, card_id: Str) -> Turn? { try (try @went_first).get(card_id) }
+
+// Notes a try that failed. Returns true if that was the card's run in first place, which is then
+// to be passed on.
+pub fn Queue.end_turn(edit self, card_id: Str, was_canceled: Bool, may_be_first: Bool) -> Bool {
+  // A run tries each card once. So if this one has failed since it got first place, its present
+  // try is from a later list, which it heads.
+  has_gone_first = @goes_first == card_id and @turns.has(card_id) and may_be_first
+
+  if was_canceled and not has_gone_first {
+    // The request may never have reached the ledger, so the card isn't sent to the back.
+    if not @turns.has(card_id) { @turns[card_id] = 0 }
+  } else {
+    @last_turn = @last_turn.saturating_add(1)  // Only an edited copy could be near the limit.
+    @turns[card_id] = @last_turn
+  }
+
+  if has_gone_first {
+    if @went_first is none { @went_first = Map() }
+    if edit @went_first is some(turns) { turns[card_id] = @last_turn }
+  } else if @goes_first is none {
+    if @next_up == card_id { @next_up = none }
+    if @next_up is none or @last_went_first(card_id) is none { @goes_first = card_id }
+  }
+
+  has_gone_first
 }
 
-// Forgets the failures of a card that has had an answer.
+// Gives first place to a due card that isn't failing, since it may never be tried otherwise. If
+// there's none, first place is left free for the next card that fails and may have it.
+pub fn Queue.pass_on(edit self, due: [Text]) {
+  @goes_first = due.first_where(id => not @turns.has(id))
+  @next_up = due
+    .filter(id => @turns.has(id))
+    .min_by(id => (@last_went_first(id) else 0, @turns.get(id) else 0))
+}
+
+// Forgets the failures of a card that has had an answer, or has nothing due.
 pub fn Queue.forget(edit self, card_id: Str) {
   _ = @turns.swap_remove(card_id)
+  if edit @went_first is some(turns) { _ = turns.swap_remove(card_id) }
   if @goes_first == card_id { @goes_first = none }
+  if @next_up == card_id { @next_up = none }
 }

@@ -126,7 +126,7 @@ test "a failing card keeps its place in the queue when it's replaced" {
   for card_id in ["A1", "B1", "C1"] { sell(card_id) }
   reissue("A1", "A2")
   Clock.set("2028-02-01")
-  for card_id in ["A2", "B1"] {
+  for card_id in ["B1", "A2"] {
     Ledger.fail_next(:refused)
     expect run_card(card_id) is not none
   }

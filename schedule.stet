@@ -508,13 +508,23 @@ pub fn Schedule.due_cards(self, now: Moment) -> List<Text> {
 }
 
 // Lets the other due cards go ahead of one whose try has failed.
-internal fn Schedule.end_turn(edit self, card_id: Str) {
+internal fn Schedule.end_turn(edit self, failure: FailedTry, may_be_first: Bool) {
   claim never panics
   claim identical(self, Schedule { ..old self, queue: @queue })
 
-  first: Text = @first_number(card_id)
-  if @queue is none { @queue = Queue.new() }
-  if edit @queue is some(queue) { queue.end_turn(first) }
+  var queue = @queue.take() else Queue.new()
+
+  // A card with nothing due is never tried, so it would never make way for another.
+  for id in queue.leaders() {
+    if @cards.get(id)?.next_request(failure.at) is none { queue.forget(id) }
+  }
+
+  if queue.end_turn(@first_number(failure.card_id), failure.problem is :canceled, may_be_first) {
+    // This looks at every card, but only once in a run.
+    queue.pass_on(@cards.keys().filter(id => @cards[id].next_request(failure.at) is not none))
+  }
+
+  @queue = queue
 }
 
 // Returns the card's next request, which counts as sent from then on. Each one has its own reading

@@ -118,21 +118,61 @@ fn fail_run() {
   Ledger.is_down = false
 }
 
-test "a card that fails goes last, after one more try if it was the latest to" {
+fn fail_card(card_id: Str) {
+  Ledger.fail_next(:refused)
+  expect run_card(card_id) is not none
+}
+
+test "a card that fails goes last, and each gets a run in first place" {
   for card_id in ["cy", "bo", "ann"] { sell(card_id) }
   Clock.set("2028-02-01")
   fail_run()
   sell("di")
-  expect Fees.due_cards(Clock.now()) == ["ann", "di", "cy", "bo"]
+  expect Fees.due_cards(Clock.now()) == ["cy", "di", "bo", "ann"]
 
-  Ledger.fail_next(:refused)
-  expect run_card("ann") is not none
-  expect Fees.due_cards(Clock.now()) == ["di", "cy", "bo", "ann"]
+  // Di may have first place in the middle of a run, so it takes a second try to move her on.
+  fail_card("cy")
+  expect Fees.due_cards(Clock.now()) == ["di", "bo", "ann", "cy"]
+  fail_card("di")
+  expect Fees.due_cards(Clock.now()) == ["di", "bo", "ann", "cy"]
+  fail_card("di")
+  expect Fees.due_cards(Clock.now()) == ["bo", "ann", "cy", "di"]
+
+  // Cy has had first place, and can't have it again ahead of Bo.
+  fail_card("cy")
+  expect Fees.due_cards(Clock.now()) == ["bo", "ann", "di", "cy"]
+  fail_card("bo")
+  expect Fees.due_cards(Clock.now()) == ["bo", "ann", "di", "cy"]
 
   // Once a card has had an answer, its failures are forgotten.
   fail_run()
   expect run_due().is_empty()
   expect Fees.due_cards(moment("2028-03-01")) == ["cy", "bo", "ann", "di"]
+}
+
+test "a card with nothing due doesn't keep first place" {
+  for card_id in ["cy", "bo", "ann"] { sell(card_id) }
+  Clock.set("2028-02-01")
+  expect run_card("cy") is none
+  Clock.set("2028-03-01")
+  fail_card("cy")
+
+  Clock.set("2028-02-01")
+  fail_card("bo")
+  expect Fees.due_cards(Clock.now()) == ["bo", "ann"]
+}
+
+test "a copy from before first place went round keeps its order, and goes on from there" {
+  for card_id in ["cy", "bo", "ann"] { sell(card_id) }
+  Clock.set("2028-02-01")
+  saved = Fees.save().trim_suffix("}")
+    + `,"queue":{"turns":{"cy":1,"bo":2,"ann":3},"last_turn":3,"goes_first":"ann"}}`
+
+  with Fees = Schedule.restore(saved) {
+    expect Fees.save() == saved and Fees.due_cards(Clock.now()) == ["ann", "cy", "bo"]
+    fail_card("ann")
+    expect Fees.due_cards(Clock.now()) == ["cy", "bo", "ann"]
+  }
 }
 
 test "stuck cards don't hold up a caller's own tasks either" {
@@ -222,6 +262,7 @@ type Sharing =
   | one_run     // It's just `run_due`.
   | whole_runs  // Each task calls `run_due`, a little after the one before.
   | pool        // Each task takes the list's next card.
+  | pools       // Two such runs go at once, and say which card was first.
   | parts       // Each task takes one part of the list, and gives up once it's stopped.
 
 type Workers = Int where 1 <= it <= 4
@@ -238,6 +279,9 @@ fn Runs.make_one(self) {
       run_for(@limit, @stop)
     })
     :pool => stop_after(@limit, @stop, () => _ = tasks.map(due, @workers, id => run_card(id)))
+    :pools => _ = tasks.map_index(2, _ => stop_after(@limit, @stop, () => {
+      _ = tasks.map(due, @workers, id => run_card(id, may_be_first: id == due[0]))
+    }))
     :parts => stop_after(@limit, @stop, () => {
       size = max(due.size.ceil_div(@workers), 1)
       _ = tasks.map_index(due.size.ceil_div(size), index => {
@@ -251,7 +295,7 @@ fn Runs.make_one(self) {
 
 // Ann's report comes after some runs, or else her card is stuck too for those. A healthy card may
 // need a refund before each run. Her request always fits in a run, but maybe only if it goes first.
-test "however runs are shared and stopped, each stuck card costs a refund two runs at most" (
+data Jam {
   ahead: Waits,
   behind: Waits,
   is_slow: Bool,
@@ -263,36 +307,68 @@ test "however runs are shared and stopped, each stuck card costs a refund two ru
   was_stuck: Bool,
   is_busy: Bool,
   tick: Tick,
-) {
-  needed = if is_slow { 15s } else { 2s }
-  runs = Runs { sharing, workers, stop, limit: needed + 1s + spare * 5s }
-  most_runs = 2 * (ahead.size + behind.size) + 1
+}
+
+fn Jam.expect_refund(self) {
+  needed = if @is_slow { 15s } else { 2s }
+  runs = Runs {
+    sharing: @sharing,
+    workers: @workers,
+    stop: @stop,
+    limit: needed + 1s + @spare * 5s,
+  }
+
+  most_runs = 2 * (@ahead.size + @behind.size) + 1
 
   var waits = Map<Text, Duration>()
   for run in 0..most_runs { waits["healthy {run}"] = 10ms }
-  for index, wait in ahead { waits["stuck ahead {index}"] = wait.time }
+  for index, wait in @ahead { waits["stuck ahead {index}"] = wait.time }
   waits["ann"] = needed
-  for index, wait in behind { waits["stuck behind {index}"] = wait.time }
+  for index, wait in @behind { waits["stuck behind {index}"] = wait.time }
   for card_id, _ in waits { sell(card_id) }
 
   Clock.set("2028-02-15")
   expect run_due().is_empty()
   for card_id, _ in waits {
-    if card_id.starts_with("stuck") or (card_id == "ann" and was_stuck) { report_late(card_id) }
+    if card_id.starts_with("stuck") or (card_id == "ann" and @was_stuck) { report_late(card_id) }
   }
 
   var saved = Fees.save()
-  for run in -earlier_runs..most_runs {
+  for run in -@earlier_runs..most_runs {
     Ledger.is_down = run < 0
     with Fees = Schedule.restore(saved), Ledger = SlowLedger { waits, reports_cancel: true } {
       if run == 0 { report_late("ann") }
-      if run >= 0 and is_busy { report_late("healthy {run}") }
+      if run >= 0 and @is_busy { report_late("healthy {run}") }
       runs.make_one()
       saved = Fees.save()
     }
 
-    Clock.advance(tick * 5m)
+    Clock.advance(@tick * 5m)
   }
 
   expect Ledger.balances["ann"] == 25.00
+}
+
+test "however runs are shared and stopped, each stuck card costs a refund two runs at most" (
+  jam: Jam,
+) {
+  jam.expect_refund()
+}
+
+test "a card that was stuck itself gets first place again, while other work keeps coming" {
+  jam = Jam {
+    ahead: [:endless, :short, :instant],
+    behind: [:short, :short, :long],
+    is_slow: true,
+    spare: 0,
+    sharing: each(Sharing.all),
+    workers: 4,
+    stop: each(Stop.all),
+    earlier_runs: 3,
+    was_stuck: true,
+    is_busy: true,
+    tick: 0,
+  }
+
+  jam.expect_refund()
 }
