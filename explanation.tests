@@ -239,3 +239,20 @@ test "a failure isn't mentioned once its month is settled" {
     == "The 2.50 fee for 2028-03 came due, but the ledger has not confirmed whether it was "
       + "charged. It is to be charged if the card stays unused and the balance covers it."
 }
+
+test "support gets none of the ledger's words, and the run's failed try has them whole" {
+  number = "6006491234567890"
+  Fees.issue(number, Terms { monthly_fee: 2.50 }, moment("2027-01-15"))
+  reason: Str =
+    each("card 6006 4912 3456 7890 is locked", "deadlock with 6006490000001111", "disk full")
+  Ledger.post.answer_next(:failed(reason))
+  Clock.set("2028-02-01T00:05:00Z")
+  expect run_due().map(failure => failure.problem) == [:ledger_failed(reason)]
+
+  told = Fees.explain(number, month("2028-02"), Clock.now())
+  expect "{told}".contains(
+    "The last try failed, and will be repeated (2028-02 fee, tried at 2028-02-01T00:05:00.000Z"
+  )
+  expect not "{told}".contains(reason)
+  expect told.status is :unconfirmed(:charge, some(last)) and not "{last.problem}".contains(reason)
+}
