@@ -2,7 +2,7 @@
 
 import time { YearMonth }
 import ./card { Card }
-import ./explanation { explain }
+import ./explanation { Explanation, explain }
 import ./months { MonthNumber, month_count, month_number, month_of }
 import ./posting { Action, FailedTry, Outcome, Request }
 import ./terms { Activity, Fee, Money }
@@ -296,6 +296,23 @@ pub fn take_back(start: Card, mistake: Activity, month: MonthNumber) -> Card {
   proof an_unsent_fee_ignores_withdrawn_reports(start, month, from, month_count)
   proof an_unsent_fee_ignores_withdrawn_reports(card, month, from, month_count)
   card
+}
+
+// Has a try fail for one reason, and the same try of the same card for another. Support is told
+// just the same, so nothing that the ledger says can be read out.
+pub fn explain_failures(
+  card: Card,
+  failure: FailedTry,
+  reasons: (Text, Text),
+  month: YearMonth,
+  now: Moment,
+) -> (Explanation, Explanation) {
+  claim result.0 == result.1
+
+  var one = copy card, other = copy card
+  one.note_failure(FailedTry { ..failure, problem: :ledger_failed(reasons.0) })
+  other.note_failure(FailedTry { ..failure, problem: :ledger_failed(reasons.1) })
+  (explain(one, month, now), explain(other, month, now))
 }
 
 // Whether a whole period of calendar months has passed. This counts by dates, as a holder would,
