@@ -45,7 +45,7 @@
 - A replacement isn't activity. Every number that a card has had works in every call but a new sale, and gives the same answers. Requests, failed tries and the list of due cards have the newest one.
 - Repeating a replacement changes nothing, even after a later one or a closing. Otherwise it's refused if the card is unknown or closed, if the old number was already replaced, or if the new one is or was any card's. A sale under a replacement's number is refused.
 - A card that was reissued as a new sale stays a separate card, for the issuer to put right by hand.
-- What support reads out shows no number. If the ledger's reason for a failure has one of the card's numbers in it, that reason is left out.
+- What support reads out shows no number, and an explanation has none of the ledger's own words. It only says that the ledger reported an error. The failed tries that a run returns, and a saved copy, have the reason whole.
 - A confirmation sets the last run's time, even to an earlier one. A run never moves it back.
 - A month that the balance didn't cover isn't tried again, and the next month is tried as usual.
 - A card's refunds and older months are settled before its current fee, so a failure there holds that fee up. Other cards go on, unless the run is stopped.

@@ -26,14 +26,9 @@ pub data Explanation {
   closed_at: Moment? = none,
 }
 
-pub fn explain(
-  card: Card,
-  month: YearMonth,
-  now: Moment,
-  later_numbers: [Text] = [],
-) -> Explanation {
+pub fn explain(card: Card, month: YearMonth, now: Moment) -> Explanation {
   claim result.month == month and result.terms == card.terms and result.sold_at == card.sold_at
-  claim result.status == status(card, month, now, failure_to_show(card, later_numbers))
+  claim result.status == status(card, month, now, failure_to_show(card))
     and result.closed_at == card.closed_at
   claim match result.last_activity {
     some(last) => card.is_latest(last, month_number(month), 0, month_number(month))
@@ -45,33 +40,25 @@ pub fn explain(
     terms: card.terms,
     sold_at: card.sold_at,
     last_activity: card.latest_activity(month_number(month), 0, month_number(month)),
-    status: status(card, month, now, failure_to_show(card, later_numbers)),
+    status: status(card, month, now, failure_to_show(card)),
     closed_at: card.closed_at,
   }
 }
 
-const hidden_reason = "the ledger's reason has the card's number in it"
-
-// A card's number is as good as its money, and a ledger may well put one in its reason for failing.
-fn failure_to_show(card: Card, later_numbers: [Text]) -> FailedTry? {
-  spec numbers = [card.id] + later_numbers
-
-  claim result
-    == if card.failed_try is some(failure)
-        and failure.problem is :ledger_failed(reason)
-        and numbers.any(number => reason.contains(number)) {
-          FailedTry { ..failure, problem: :ledger_failed(hidden_reason) }
-        } else {
-          card.failed_try
-        }
+// A card's number is as good as its money, and nobody can tell whether a ledger's reason for
+// failing has one in it. So support gets none of the ledger's words.
+fn failure_to_show(card: Card) -> FailedTry? {
+  claim if card.failed_try is some(failure) and failure.problem is :ledger_failed(_) {
+    result is some(shown)
+      and shown.problem is :ledger_failed(_)
+      and FailedTry { ..shown, problem: failure.problem } == failure
+  } else {
+    result == card.failed_try
+  }
 
   failure = try card.failed_try
-  :ledger_failed(reason) = failure.problem else return failure
-  if reason.contains(card.id) or later_numbers.any(number => reason.contains(number)) {
-    FailedTry { ..failure, problem: :ledger_failed(hidden_reason) }
-  } else {
-    failure
-  }
+  if failure.problem is not :ledger_failed(_) { return failure }
+  FailedTry { ..failure, problem: :ledger_failed("the ledger reported an error") }
 }
 
 fn status(card: Card, month: YearMonth, now: Moment, failed_try: FailedTry?) -> Status {

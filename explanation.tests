@@ -69,7 +69,7 @@ test "a fee whose reply was lost is unconfirmed until the ledger says what happe
     == "The 2.50 fee for 2028-02 came due, but the ledger has not confirmed whether it was "
       + "charged. Unless a charge was already sent, it will not be collected, because of a balance "
       + "check on 2028-02-02. The last try failed, and will be repeated (2028-02 fee, tried at "
-      + "2028-02-01T00:00:00.000Z: the connection was lost)."
+      + "2028-02-01T00:00:00.000Z: the ledger reported an error)."
 
   run_on("2028-02-03")
   expect why("2028-02").starts_with("The 2.50 fee for 2028-02 was charged.")
@@ -201,7 +201,7 @@ test "each answer gives the card's own fee and period" {
   expect why("2029-02")
     == "The 13.05 fee for 2029-02 was charged, and is being refunded because of a reload on "
       + "2027-02-01, which was reported late. The last try failed, and will be repeated (2029-02 "
-      + "fee, tried at 2029-03-02T00:00:00.000Z: the connection was lost)."
+      + "fee, tried at 2029-03-02T00:00:00.000Z: the ledger reported an error)."
 
   run_on("2029-03-03")
   expect why("2029-02")

@@ -116,7 +116,7 @@ test "a fee fails under the newest number until the ledger has moved the balance
   Fees.replace("A1", "A2")
   Clock.set("2028-02-01")
   expect run_card(each("A1", "A2"))?.card_id == "A2"
-  expect why("2028-02", each("A1", "A2")).ends_with("the ledger has no such card).")
+  expect why("2028-02", each("A1", "A2")).ends_with("the ledger reported an error).")
 
   Ledger.replace("A1", "A2")
   expect run_card(each("A1", "A2")) is none and balances() == [0.00, 22.50]
@@ -153,7 +153,7 @@ test "support reads out no number, even if the ledger's reason has one" {
   Ledger.post.answer_next(:failed(reason))
   [failure] = run_due() else panic("one try fails")
   expect failure.problem == :ledger_failed(reason)
-  expect why("{failure.month}").ends_with(": the ledger's reason has the card's number in it).")
+  expect why("{failure.month}").ends_with(": the ledger reported an error).")
   for fee_month in month("2028-01").through(month("2028-04")) {
     told = why("{fee_month}")
     expect ["A1", "A2", "A3"].all(

@@ -456,12 +456,10 @@ pub fn Schedule.explain(self, card_id: Str, month: YearMonth, now: Moment) -> Ex
   spec id = @first_number(card_id)
 
   claim succeeds == @cards.has(id)
-  claim if succeeds {
-    result == explanation.explain(@cards[id], month, now, @later_numbers(id))
-  }
+  claim if succeeds { result == explanation.explain(@cards[id], month, now) }
 
   card = @cards.get(@first_number(card_id)) else fail :unknown_card
-  explanation.explain(card, month, now, @later_numbers(card.id))
+  explanation.explain(card, month, now)
 }
 
 // The month of the card's next charge, if it stays unused and its balance covers the fee. Returns
