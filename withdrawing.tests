@@ -280,3 +280,38 @@ test "a copy from before requests were remembered still makes the refund that wa
     expect balance_on("2028-03-11") == 25.00 and balance_on("2028-04-01") == 22.50
   }
 }
+
+test "a withdrawal just after a restore keeps the refund that its report had earned" {
+  sell()
+  expect balance_on("2028-02-25") == 22.50
+  saved = Fees.save()
+  expect balance_on("2028-03-10") == 20.00
+
+  with Fees = Schedule.restore(saved) {
+    Clock.set("2028-03-10T09:00:00Z")
+    report("2028-02-20")
+    withdraw("2028-02-20")
+    expect balance_on("2028-03-11") == 22.50
+    expect why("2028-02").starts_with("The 2.50 fee for 2028-02 was charged. ")
+    expect why("2028-03").starts_with("The 2.50 fee for 2028-03 was charged and then refunded")
+    expect balance_on("2028-04-01") == 20.00
+  }
+}
+
+test "a withdrawal just after a restore keeps the waiver that had been sent" {
+  sell()
+  report("2027-09-20")
+  expect balance_on("2028-01-31") == 25.00
+  saved = Fees.save()
+  Ledger.fail_next(each(:refused, :held_up))
+  expect run_daily_until("2028-02-01") == 1
+
+  with Fees = Schedule.restore(saved) {
+    Clock.set("2028-02-01T09:00:00Z")
+    withdraw("2027-09-20")
+    expect balance_on("2028-02-02") == 25.00
+    Ledger.deliver_held()
+    expect balance_on("2028-02-29") == 25.00 and why("2028-02").contains("was not charged")
+    expect balance_on("2028-03-01") == 22.50
+  }
+}
