@@ -30,7 +30,7 @@ type Event =
   | close(DaysAgo)
   | replace(Bool)  // This is false if only the ledger hears of it for now.
   | save
-  | restore
+  | restore(Size?)  // This report is withdrawn before the restored copy has run.
   | deliver_held
 
 // Time passes, something happens, and then the fees are run, perhaps with a fault.
@@ -38,14 +38,14 @@ data Step { wait: Days, event: Event, fault: Fault? }
 type Steps = List<Step> where it.size <= 30
 
 // The rules as NOTES.md words them, by dates, with no schedule and no ledger. It's never told of a
-// replacement, which mustn't change what the holder pays.
+// replacement or a restore, which mustn't change what the holder pays.
 type Model {
   fee: Fee,
   period: Period,
   sold_on: Date,
   balance: Money,
   reports: List<Activity> = [],
-  withdrawn: Map<Activity, YearMonth> = Map(),  // Each has the last month that had been sent.
+  withdrawn: Map<Activity, YearMonth> = Map(),  // Each has the month in which that was done.
   tried: Set<YearMonth> = Set(),
   charged: List<YearMonth> = [],
   closings: List<Closing> = [],
@@ -123,9 +123,6 @@ type Issuer {
   backup: Text,
   last_run: Moment? = none,
   backup_last_run: Moment? = none,
-  last_sent: YearMonth,  // This is as far as the schedule can know, and starts before any fee.
-  backup_last_sent: YearMonth,
-  withdrawn_since_backup: List<Activity> = [],
   ruled_out: Set<YearMonth> = Set(),  // The fees that support has said won't be paid.
   calls: List<Call> = [],
   numbers: List<Text> = ["ann"],
@@ -141,14 +138,7 @@ fn Issuer.new(fee: Fee, period: Period) -> Issuer {
   model = Model { fee, period, sold_on: time.date(Clock.now()), balance: 6.00 }
 
   Clock.advance(period * 30 * 24h)
-  Issuer {
-    model,
-    schedule: Fees.save(),
-    backup: Fees.save(),
-    last_sent: model.sold_on.year_month(),
-    backup_last_sent: model.sold_on.year_month(),
-    may_close: each(false, true),
-  }
+  Issuer { model, schedule: Fees.save(), backup: Fees.save(), may_close: each(false, true) }
 }
 
 fn Issuer.call(edit self, call: Call) {
@@ -191,19 +181,11 @@ fn Issuer.earlier_report(self, back: Size) -> Activity? {
 fn Issuer.withdraw(edit self, report: Activity) {
   @call(:withdraw(@any_number(), report))
   if not @model.withdrawn.has(report) {
-    @withdrawn_since_backup.push(report)
-    @leave_out_of_unsent_fees(report)
-  }
-}
+    @model.withdrawn[report] = this_month()
 
-// What support has said of those fees no longer holds, unless the ledger has let them off.
-fn Issuer.leave_out_of_unsent_fees(edit self, report: Activity) {
-  @model.withdrawn[report] = @last_sent
-  last_sent = @last_sent
-  @ruled_out.retain(
-    month => month <= last_sent
-      or Ledger.outcomes.any((key, outcome) => key.1 == month and outcome.cost() == 0)
-  )
+    // What support has said of the later months no longer holds.
+    @ruled_out.retain(month => month <= this_month())
+  }
 }
 
 fn Issuer.close(edit self, date: Date) {
@@ -232,7 +214,7 @@ fn Issuer.use(edit self, kind: ActivityKind) {
 // Takes a step, with the schedule that the last one left or else with the backup.
 fn Issuer.take_step(edit self, step: Step) {
   Clock.advance(step.wait * 24h)
-  with Fees = Schedule.restore(if step.event is :restore { @backup } else { @schedule }) {
+  with Fees = Schedule.restore(if step.event is :restore(_) { @backup } else { @schedule }) {
     match step.event {
       :nothing => {}
       :use(kind) => @use(kind)
@@ -252,14 +234,11 @@ fn Issuer.take_step(edit self, step: Step) {
       :save => {
         @backup = Fees.save()
         @backup_last_run = @last_run
-        @backup_last_sent = @last_sent
-        @withdrawn_since_backup.clear()
       }
-      :restore => {
+      :restore(back) => {
         @last_run = @backup_last_run
-        @last_sent = @backup_last_sent
         for call in @calls { call.make() }
-        for report in copy @withdrawn_since_backup { @leave_out_of_unsent_fees(report) }
+        if back is some(count) and @earlier_report(count) is some(report) { @withdraw(report) }
       }
       :deliver_held => Ledger.deliver_held()
     }
@@ -280,7 +259,6 @@ fn Issuer.take_step(edit self, step: Step) {
     for call in Ledger.post.calls[requests..] {
       expect call.args.request.card_id == @numbers[@known - 1]
       expect call.args.request.action is not :charge or @model.closings.is_empty()
-      @last_sent = max(@last_sent, call.args.request.month)
     }
 
     expect Ledger.balances.all((number, balance) => number == @newest() or balance == 0)
@@ -298,23 +276,6 @@ fn this_month() -> YearMonth { time.date(Clock.now()).year_month() }
 
 fn cost(month: YearMonth) -> Money {
   -Ledger.movements.filter(moved => moved.month == month).sum(moved => moved.amount)
-}
-
-// A withdrawal that's repeated on an older copy can't know of a refund that's still on its way. So
-// for a refund that nothing calls for any more, support goes by the ledger's last answer.
-fn Issuer.known_cost(self, month: YearMonth) -> Money {
-  is_forgotten = Ledger.outcomes.get((@newest(), month)) is some(:refunded(_, report))
-    and @model.withdrawn.get(report) is some(last_sent)
-    and last_sent < month
-    and not @model.was_used_before(month)
-    and not @model.was_closed_before(month)
-  if not is_forgotten { return cost(month) }
-
-  for call in reverse Ledger.post.calls {
-    if call.args.request.month == month and call.result is :posted(answer) { return answer.cost() }
-  }
-
-  panic("every month has been answered")
 }
 
 test "with a working ledger, the fees are exactly the model's" (
@@ -364,11 +325,11 @@ test "whatever fails, the holder isn't harmed and support is told the truth" (
       expect "{told}"
         == "There is no fee for {month}, because the card was closed on {time.date(closed_at)}."
     } else {
-      expect told.status is :settled(outcome) and outcome.cost() == issuer.known_cost(month)
+      expect told.status is :settled(outcome) and outcome.cost() == cost(month)
 
       verdict = if charges.is_empty() {
         "was not charged,"
-      } else if issuer.known_cost(month) == 0 {
+      } else if cost(month) == 0 {
         "was charged and then refunded,"
       } else {
         "was charged. The {period}-month"
@@ -394,7 +355,7 @@ test "whatever fails, the months after a closing get one request between them" (
     .map(call => call.args.request.month)
     .filter(month => issuer.model.is_past_closing(month))
   repeats =
-    steps.count(step => step.fault is not none) + steps.count(step => step.event is :restore)
+    steps.count(step => step.fault is not none) + steps.count(step => step.event is :restore(_))
   expect Set.of(sent).size <= 1 and sent.size <= 1 + repeats
   if not issuer.model.closings.is_empty() {
     expect Schedule.restore(issuer.schedule).due_cards(Clock.now() + 3650 * 24h).is_empty()
