@@ -1,16 +1,15 @@
 # Notes
 
 ## Open questions about the spec
-1. **Can you repeat a card's reports for a month, when you withdraw one that was saved before withdrawals came in?** Those copies kept only each month's latest report, and don't show whether there were others. If a real purchase came earlier in the same month as the mistaken one, the schedule no longer has it, and rule 1 only holds once you report it again. Refusing these withdrawals would have refused the two that you asked for, so they're accepted.
-2. **Is it enough to save after each withdrawal?** A withdrawal that's repeated on an older copy can't tell which fees were sent between the save and the first withdrawal, so it takes them for unsent. What the ledger has settled stands. But a refund or a waiver for such a month that hadn't reached the ledger by the restore isn't sent again. Making it anyway would also refund fees that were rightly charged after the withdrawal. To tell the two apart, the call would need the time of the first withdrawal.
+1. **Can your tasks say which card was first, if two of their runs ever go at once?** The schedule can't see where a run of your own tasks begins, so it takes a card's second failure as its run in first place. Two runs that start together and are both stopped can cut a card short twice. Rule 8 then needs `run_card(id, may_be_first: id == due[0])`. `run_due` does that itself, and one run at a time needs no change, however many tasks share it.
 
 ## Rules that must always hold
-1. If I made a purchase, a reload or a balance check in the dormant period before a fee came due, that fee costs me nothing. A report that was withdrawn before the fee was sent doesn't count.
+1. If I made a purchase, a reload or a balance check in the dormant period before a fee came due, that fee costs me nothing. A report doesn't count if it was withdrawn before the fee came due, and before it was sent.
 2. No fee is taken until the whole disclosed period has passed since my card was sold.
 3. A fee never takes more than is on my card, so my balance never goes negative.
 4. I'm charged at most once for any month, however often the fee is retried.
 5. A charge is exactly the amount that was printed when my card was sold, and never a later rate.
-6. Support never tells me that a fee wasn't taken when it was, or that it won't be when it still can. Only a withdrawal changes that answer, for a fee that it takes for unsent.
+6. Support never tells me that a fee wasn't taken when it was, or that it won't be when it still can. Only a withdrawal changes that answer, for a fee that hasn't come due.
 7. A run whose clock is more than 35 days past the last run or confirmation moves no money.
 8. Other people's stuck cards can't hold up my refund for good.
 9. Support never tells me that a fee isn't due once it has been sent for collection.
@@ -19,6 +18,7 @@
 12. A refund reaches the number that holds my balance.
 13. A withdrawal never charges me for a month that was already waived, canceled or refunded.
 14. A withdrawn report doesn't come back when a till sends it again.
+15. Once the calls are repeated, a restore never costs me a refund or a waiver for a month that had begun when its report was withdrawn.
 
 ## Other rules
 - If the balance is less than the fee, that month charges nothing. A card can keep a small balance for good.
@@ -30,10 +30,10 @@
 - Issuing a card again with the same terms and time changes nothing. With different ones, it's refused.
 - A report for a card that hasn't been issued is refused, and so is a sale or a report that's dated outside the years 2000 to 9999 in UTC. A saved copy that holds an earlier date still restores, and such a card is charged by that date until it's closed.
 - Activity that's dated in the future is accepted, so that a till with a fast clock can't lose it. Nothing is charged until a whole period after that date, however far off it is, unless it's withdrawn.
-- A withdrawn report goes on counting for each month whose request had been sent by then, answered or not, and for no other. So those months keep their waivers, cancellations and refunds, and support may still name the report for them.
+- A withdrawn report goes on counting for each month that had begun when the withdrawal was made, sent or not, and for any whose request the schedule knew to have been sent when it was told. It counts for no other. So those months keep their waivers, cancellations and refunds, and support may still name the report for them.
 - A report is known by its card, its kind and its exact time, so one withdrawal covers every time that it was sent. The month's other reports still count.
-- A withdrawal is for good. Repeating it, or the report, is accepted and changes nothing.
-- A withdrawal is refused for an unknown card, or for a report that the card never had, so it can't be made ahead of the report. A closed card accepts it, and stays closed.
+- A withdrawal is for good. Repeating it, even with another time, or repeating the report, is accepted and changes nothing. So a withdrawal that's dated too late lets off the months until then, and can't be corrected.
+- A withdrawal is refused if it's made at a time outside the years 2000 to 9999, even as a repeat. It's also refused for an unknown card, or for a report that the card never had, so it can't be made ahead of the report. A closed card accepts it, and stays closed.
 - The ledger keeps closed cards for good. A card that it has dropped, or whose charge it has lost, fails on every run that tries it.
 - From a card's first fee month until it's closed, the ledger gets a request for every month, even one that charges nothing.
 - A closing is for good. If a card is closed twice, the earlier time stands, and that's the date that support gives.

@@ -9,14 +9,16 @@ import ./months { MonthNumber, month_count, month_number, month_of, year_month }
 import ./posting { Action, FailedTry, Outcome, Request }
 import ./terms { Activity, Terms }
 
-// A report that was made by mistake. It still counts for the months that had been sent to the
-// ledger when it was withdrawn, so that they end as they would have.
-pub data Withdrawal { activity: Activity, last_sent: YearMonth? }
+// A report that was made by mistake. It still counts for the months that had begun when it was
+// withdrawn, since a restored copy can't tell which of those were sent, and for any other that was
+// known to have been sent. One that was saved before withdrawals had a time only has the second.
+pub data Withdrawal { activity: Activity, last_sent: YearMonth?, made_at: Moment? }
 
 pub fn Withdrawal.counts_for(self, month: Int) -> Bool { month < @first_month_without() }
 
 fn Withdrawal.first_month_without(self) -> Int {
-  if @last_sent is some(last) { month_number(last) + 1 } else { 0 }
+  unsent = if @last_sent is some(last) { month_number(last) + 1 } else { 0 }
+  if @made_at is some(at) { max(unsent, month_of(at) + 1) } else { unsent }
 }
 
 pub type Card {
@@ -56,7 +58,7 @@ pub type Card {
   claim @closed_at is not none or @outcomes.last() is not some(:closed)
 
   // Each report counts, through its month's latest, until it's withdrawn. From then on it only
-  // counts for months that have been sent.
+  // counts for months that had begun or been sent.
   claim if @crowded is some(reports) {
     every report in reports {
       @activities.any(kept => month_of(kept.at) == month_of(report.at) and kept.at >= report.at)
@@ -141,8 +143,8 @@ pub fn Card.has_report(self, activity: Activity) -> Bool {
   @activities.has(activity) or (@crowded is some(reports) and reports.has(activity))
 }
 
-// Takes back a report, for the months that haven't yet been sent to the ledger.
-pub fn Card.withdraw(edit self, activity: Activity) {
+// Takes back a report, for the months that begin after `made_at` and haven't been sent.
+pub fn Card.withdraw(edit self, activity: Activity, made_at: Moment) {
   proved require @has_report(activity)
 
   // Just that report goes, and it joins the earlier withdrawals.
@@ -151,18 +153,18 @@ pub fn Card.withdraw(edit self, activity: Activity) {
   }
 
   claim @withdrawals()
-    == (old self).withdrawals() + [Withdrawal { activity, last_sent: @last_sent }]
+    == (old self).withdrawals() + [Withdrawal { activity, last_sent: @last_sent, made_at }]
   claim @outcomes == old @outcomes and @failed_try == old @failed_try
 
-  // It goes on counting for the months that have been sent or settled, so they end as they would
-  // have.
+  // It goes on counting for the months that had begun, or have been sent or settled, so they end as
+  // they would have.
   claim every month: MonthNumber {
     @was_sent(month)
       == ((old self).was_sent(month) or (not @outcomes.is_empty() and month < @scheduled_month()))
   }
 
   claim every month: MonthNumber {
-    if @was_sent(month) {
+    if @was_sent(month) or month <= month_of(made_at) {
       @must_be_free(month) == (old self).must_be_free(month)
         and @is_dormant(month) == (old self).is_dormant(month)
     }
@@ -177,7 +179,9 @@ pub fn Card.withdraw(edit self, activity: Activity) {
   }
 
   if @withdrawn is none { @withdrawn = [] }
-  if edit @withdrawn is some(all) { all.push(Withdrawal { activity, last_sent: @last_sent }) }
+  if edit @withdrawn is some(all) {
+    all.push(Withdrawal { activity, last_sent: @last_sent, made_at })
+  }
 
   @activities.retain(kept => kept != activity)
   if edit @crowded is some(reports) {

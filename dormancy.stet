@@ -9,7 +9,7 @@ part schedule
 
 import json { Json }
 import time { YearMonth }
-import ./card { Card }
+import ./card { Card, Withdrawal }
 import ./explanation
 import ./months { MonthNumber, is_on_calendar, month_count, month_number, month_of, year_month }
 import ./numbers { Numbers }

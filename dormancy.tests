@@ -328,7 +328,7 @@ test "a withdrawal in the middle of overlapping runs leaves the fee as it was fi
       },
       () => {
         _ = tasks.sleep(1ms * Sim.below(3))
-        Fees.withdraw("ann", mistake.kind, mistake.at)
+        Fees.withdraw("ann", mistake.kind, mistake.at, mistake.at)
       },
     )
   })
@@ -553,7 +553,7 @@ fn schedule_of(cards: Map<Text, DrawnCard>) -> Schedule {
     if drawn.used is some(kind) { schedule.report(card_id, kind, Clock.now()) }
     if drawn.withdrawn is some(kind) {
       schedule.report(card_id, kind, Clock.now())
-      schedule.withdraw(card_id, kind, Clock.now())
+      schedule.withdraw(card_id, kind, Clock.now(), Clock.now())
     }
 
     if drawn.is_replaced and not cards.has("{card_id} 2") {
@@ -622,7 +622,7 @@ test "a restore makes up nothing that its copy lacks, and drops nothing that it 
   expect run_on("2029-05-01").size == 1
   if each(false, true) {
     Fees.report("ann", :reload, moment("2029-02-21"))
-    Fees.withdraw("ann", :reload, moment("2029-02-21"))
+    Fees.withdraw("ann", :reload, moment("2029-02-21"), Clock.now())
     Fees.replace("ann", "ann 2")
     Fees.close("ann", Clock.now())
   }
@@ -664,13 +664,13 @@ test "a copy whose reports and withdrawals contradict each other is refused" {
   sell("ann")
   for at in ["2027-06-05", "2027-06-20", "2072-06-10"] { Fees.report("ann", :reload, moment(at)) }
   run_months("2028-02", "2028-02")
-  Fees.withdraw("ann", :reload, moment("2072-06-10"))
+  Fees.withdraw("ann", :reload, moment("2072-06-10"), Clock.now())
   saved = Fees.save()
   damaged: Text = each(
     saved.replace("2027-06-05", "2027-07-05"),
     saved.replace("2027-06-05", "2027-06-25"),
     saved.replace("2072-06-10", each("2027-06-05", "2027-06-20")),
-    saved.replace(`"last_sent":"2028-02"}]`, `"last_sent":"2028-03"}]`),
+    saved.replace(`"last_sent":"2028-02","made_at"`, `"last_sent":"2028-03","made_at"`),
   )
   expect Schedule.restore(damaged) fails json.Error { .. }
 }

@@ -103,14 +103,14 @@ fn Model.run(edit self, month: YearMonth) {
 
 type Call =
   | report(Text, ActivityKind, Moment)
-  | withdraw(Text, Activity)
+  | withdraw(Text, Activity, Moment)
   | close(Text, Moment)
   | replace(Text, Text)
 
 fn Call.make(self) {
   match self {
     :report(number, kind, at) => Fees.report(number, kind, at)
-    :withdraw(number, report) => Fees.withdraw(number, report.kind, report.at)
+    :withdraw(number, report, at) => Fees.withdraw(number, report.kind, report.at, at)
     :close(number, at) => Fees.close(number, at)
     :replace(old_id, new_id) => Fees.replace(old_id, new_id)
   }
@@ -179,7 +179,7 @@ fn Issuer.earlier_report(self, back: Size) -> Activity? {
 }
 
 fn Issuer.withdraw(edit self, report: Activity) {
-  @call(:withdraw(@any_number(), report))
+  @call(:withdraw(@any_number(), report, Clock.now()))
   if not @model.withdrawn.has(report) {
     @model.withdrawn[report] = this_month()
 

@@ -40,7 +40,7 @@ pub fn total_change(fee: Fee, deliveries: [Delivery]) -> Money {
 // so each may be lost, repeated or overtaken.
 pub type Event =
   | report(Activity)
-  | withdraw(Activity)
+  | withdraw(Activity, Moment)
   | close(Moment)
   | send(Moment)          // A run asks for the card's next request.
   | deliver(Size, Money)  // A request reaches the ledger, where the card has this balance.
@@ -120,7 +120,7 @@ pub fn play(start: Card, month: YearMonth, events: [Event], now: Moment) -> Endi
 
     match event {
       :report(activity) => card.report(activity)
-      :withdraw(activity) => if card.has_report(activity) { card.withdraw(activity) }
+      :withdraw(activity, at) => if card.has_report(activity) { card.withdraw(activity, at) }
       :close(at) => card.close(at)
       :send(at) => if card.start_request(at) is some(request) and request.month == month {
         sent.push(request)
@@ -153,7 +153,7 @@ pub fn play(start: Card, month: YearMonth, events: [Event], now: Moment) -> Endi
 // Something that can happen to a card, or to its fee for any month.
 pub type Step =
   | report(Activity)
-  | withdraw(Activity)
+  | withdraw(Activity, Moment)
   | close(Moment)
   | send(Moment)
   | deliver(Size, Money)
@@ -184,6 +184,20 @@ pub fn play_with_restores(start: Card, steps: [Step], now: Moment) -> History {
     }
   }
 
+  // That includes each month that had begun when its report was withdrawn, whatever the card knew
+  // then of what had been sent.
+  claim if result.card.next_request(now) is none {
+    every withdrawal in result.card.withdrawals() {
+      every month, outcome in result.held {
+        if withdrawal.made_at is some(at)
+            and month - result.card.terms.dormant_months <= month_of(withdrawal.activity.at) < month
+            and month <= month_of(at) {
+          outcome.cost() == 0
+        }
+      }
+    }
+  }
+
   // A month that the ledger has waived, canceled or refunded is never charged afterward.
   claim every reply in result.replies {
     reply.answer.cost() > 0 or result.held.get(month_number(reply.request.month)) == reply.answer
@@ -203,7 +217,7 @@ pub fn play_with_restores(start: Card, steps: [Step], now: Moment) -> History {
 
     match step {
       :report(activity) => card.report(activity)
-      :withdraw(activity) => if card.has_report(activity) { card.withdraw(activity) }
+      :withdraw(activity, at) => if card.has_report(activity) { card.withdraw(activity, at) }
       :close(at) => card.close(at)
       :send(at) => if card.start_request(at) is some(request) { sent.push(request) }
       :deliver(index, balance) => if sent.get(index) is some(request) {
@@ -256,14 +270,21 @@ pub fn close_out(take card: Card, now: Moment, balance: Money) -> Card {
   card
 }
 
-// A fee that hasn't been sent goes by the reports that stand, and by no other.
-pub proof fn an_unsent_fee_ignores_withdrawn_reports(
+// Whether a month hasn't been sent, and hadn't begun when any of the card's reports was withdrawn.
+spec fn is_later(card: Card, month: MonthNumber) -> Bool {
+  not card.was_sent(month)
+    and card.withdrawals()
+      .all(withdrawal => withdrawal.made_at is not some(at) or month_of(at) < month)
+}
+
+// Such a fee goes by the reports that stand, and by no other.
+pub proof fn a_later_fee_ignores_withdrawn_reports(
   card: Card,
   month: MonthNumber,
   from: Int,
   until: Int,
 ) {
-  require not card.was_sent(month)
+  require is_later(card, month)
 
   claim card.was_used_between(month, from, until) == any report: Activity {
     card.has_report(report) and from <= month_of(report.at) < until
@@ -276,25 +297,26 @@ pub proof fn an_unsent_fee_ignores_withdrawn_reports(
   }
 }
 
-// Makes a report, withdraws it and makes it again. A fee that hasn't been sent is then decided
-// as it was at the start.
-pub fn take_back(start: Card, mistake: Activity, month: MonthNumber) -> Card {
+// Makes a report, withdraws it and makes it again. A later fee is then decided as it was at the
+// start.
+pub fn take_back(start: Card, mistake: Activity, made_at: Moment, month: MonthNumber) -> Card {
   require not start.has_report(mistake) and not start.has_withdrawn(mistake)
-  require month >= start.scheduled_month() and not start.was_sent(month)
+  require month >= start.scheduled_month() and month > month_of(made_at)
+  proved require is_later(start, month)
 
   claim result.is_dormant(month) == start.is_dormant(month)
   claim result.must_be_free(month) == start.must_be_free(month)
 
   var card = copy start
   card.report(mistake)
-  card.withdraw(mistake)
+  card.withdraw(mistake, made_at)
   card.report(mistake)
 
   spec from = month - start.terms.dormant_months
-  proof an_unsent_fee_ignores_withdrawn_reports(start, month, from, month)
-  proof an_unsent_fee_ignores_withdrawn_reports(card, month, from, month)
-  proof an_unsent_fee_ignores_withdrawn_reports(start, month, from, month_count)
-  proof an_unsent_fee_ignores_withdrawn_reports(card, month, from, month_count)
+  proof a_later_fee_ignores_withdrawn_reports(start, month, from, month)
+  proof a_later_fee_ignores_withdrawn_reports(card, month, from, month)
+  proof a_later_fee_ignores_withdrawn_reports(start, month, from, month_count)
+  proof a_later_fee_ignores_withdrawn_reports(card, month, from, month_count)
   card
 }
 
@@ -345,8 +367,8 @@ pub proof fn months_agree_with_dates(card: Card, month: YearMonth) {
   claim card.was_used_in_period(month_number(month))
     == (card.activities.any(activity => is_in_period(period, activity.at, month))
       or card.withdrawals().any(
-        withdrawal => withdrawal.last_sent is some(last)
-          and month <= last
+        withdrawal => ((withdrawal.last_sent is some(last) and month <= last)
+            or (withdrawal.made_at is some(at) and due_at <= at))
           and is_in_period(period, withdrawal.activity.at, month)
       ))
 }

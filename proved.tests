@@ -32,7 +32,7 @@ test "a played month is still refunded after its report is withdrawn" {
   card = Card.new("ann", Terms { monthly_fee: 2.50 }, moment("2027-01-15"))
   now = moment("2028-02-01")
   late = Activity { kind: :purchase, at: moment("2028-01-31") }
-  mistake: List<Event> = [:report(late), :withdraw(late)]
+  mistake: List<Event> = [:report(late), :withdraw(late, late.at)]
   run: List<Event> = [:send(now), :deliver(0, 25.00), :reply(0)]
   refund: List<Event> = [:send(now), :deliver(1, 22.50), :reply(1)]
 
@@ -41,5 +41,5 @@ test "a played month is still refunded after its report is withdrawn" {
 
   charged = play(card, month("2028-02"), mistake + run + refund, now)
   expect not charged.was_promised and charged.taken == 2.50
-  expect take_back(card, late, month_of(now)).next_request(now) == card.next_request(now)
+  expect take_back(card, late, late.at, month_of(now)).next_request(now) == card.next_request(now)
 }

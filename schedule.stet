@@ -290,16 +290,20 @@ pub fn Schedule.report(edit self, card_id: Str, kind: ActivityKind, at: Moment) 
   card.report(Activity { kind, at })
 }
 
-// Takes back a report that was made by mistake, for good. The fees that haven't yet been sent to
-// the ledger are decided without it, and the rest end as they would have. Repeating the same call
-// changes nothing.
-pub fn Schedule.withdraw(edit self, card_id: Str, kind: ActivityKind, at: Moment) fails Refusal {
+// Takes back a report that was made by mistake, for good. `made_at` is when that was done, and not
+// when the call is repeated. The months that had begun by then, or have been sent to the ledger,
+// end as they would have, and the rest are decided without it. A repeat changes nothing, even with
+// another time.
+pub fn Schedule.withdraw(edit self, card_id: Str, kind: ActivityKind, at: Moment, made_at: Moment)
+    fails Refusal {
   spec id = (old self).first_number(card_id)
   spec report = Activity { kind, at }
   spec is_repeat = (old @cards).get(id) is some(card) and card.has_withdrawn(report)
 
   claim never panics
-  claim succeeds == (is_repeat or ((old @cards).get(id) is some(card) and card.has_report(report)))
+  claim succeeds
+    == (is_in_range(made_at)
+      and (is_repeat or ((old @cards).get(id) is some(card) and card.has_report(report))))
   claim if fails or is_repeat { identical(self, old self) }
 
   // Just that report is withdrawn, and from that card alone.
@@ -313,7 +317,14 @@ pub fn Schedule.withdraw(edit self, card_id: Str, kind: ActivityKind, at: Moment
     other == id or identical(@cards.get(other), (old @cards).get(other))
   }
 
-  // The fees that have been sent or settled end as they would have, and no other is called sent.
+  claim if succeeds and not is_repeat {
+    @cards[id].withdrawals()
+      == (old @cards)[id].withdrawals()
+        + [Withdrawal { activity: report, last_sent: @cards[id].last_sent, made_at }]
+  }
+
+  // The fees that had come due, or have been sent or settled, end as they would have, and no other
+  // is called sent.
   claim if succeeds {
     @cards[id].outcomes == (old @cards)[id].outcomes
       and @cards[id].owes_refund() == (old @cards)[id].owes_refund()
@@ -321,20 +332,29 @@ pub fn Schedule.withdraw(edit self, card_id: Str, kind: ActivityKind, at: Moment
 
   claim if succeeds {
     every month: MonthNumber {
-      if (old @cards)[id].was_sent(month) or (old @cards)[id].outcome(month) is not none {
+      if month <= month_of(made_at)
+          or (old @cards)[id].was_sent(month)
+          or (old @cards)[id].outcome(month) is not none {
         @cards[id].must_be_free(month) == (old @cards)[id].must_be_free(month)
           and @cards[id].is_dormant(month) == (old @cards)[id].is_dormant(month)
-      } else {
+      }
+    }
+  }
+
+  claim if succeeds {
+    every month: MonthNumber {
+      if not (old @cards)[id].was_sent(month) and (old @cards)[id].outcome(month) is none {
         month < @cards[id].first_fee_month() or not @cards[id].was_sent(month)
       }
     }
   }
 
+  if not is_believable(made_at) { fail :time_out_of_range }
   activity = Activity { kind, at }
   edit card = @cards.get(@first_number(card_id)) else fail :unknown_card
   if card.has_withdrawn(activity) { return }
   if not card.has_report(activity) { fail :unknown_report }
-  card.withdraw(activity)
+  card.withdraw(activity, made_at)
 }
 
 // Closes a card for good. No new charge is sent from now on, and a fee that comes due at or after

@@ -1,13 +1,17 @@
 // Withdrawing a report, through the package's public names alone.
 
-import ./dormancy { Fault, Fees, Ledger, Money, Schedule, moment, month, run_due }
+import ./dormancy { Fault, Fees, Ledger, Money, Schedule, Terms, moment, month, run_due }
 import ./issuer { run_daily_until, sell, why }
 
 with dormancy
 
 fn report(at: Str) { Fees.report("A1", :purchase, moment(at)) }
 
-fn withdraw(at: Str) { Fees.withdraw("A1", :purchase, moment(at)) }
+fn withdraw(at: Str) { Fees.withdraw("A1", :purchase, moment(at), Clock.now()) }
+
+fn withdraw_as_of(at: Str, made_at: Str) {
+  Fees.withdraw("A1", :purchase, moment(at), moment(made_at))
+}
 
 fn next_charge(card_id: Str = "A1") -> Text {
   if Fees.next_charge(card_id, Clock.now()) is some(next) { "{next}" } else { "none" }
@@ -105,10 +109,15 @@ test "a withdrawal or a report that's repeated or refused changes nothing" {
     expect Fees.save() == saved
   }
 
-  expect Fees.withdraw("A1", :reload, moment("2072-06-10")) fails :unknown_report
+  expect Fees.withdraw("A1", :reload, moment("2072-06-10"), Clock.now()) fails :unknown_report
   expect withdraw(each("2072-06-10T00:00:01Z", "1970-01-01")) fails :unknown_report
-  expect Fees.withdraw("A1", :purchase, moment("9999-12-31") + 24h) fails :unknown_report
-  expect Fees.withdraw("B1", :purchase, moment("2072-06-10")) fails :unknown_card
+  expect Fees.withdraw(
+    "A1",
+    :purchase,
+    moment("9999-12-31") + 24h,
+    Clock.now(),
+  ) fails :unknown_report
+  expect Fees.withdraw("B1", :purchase, moment("2072-06-10"), Clock.now()) fails :unknown_card
   expect Fees.save() == saved
 }
 
@@ -120,7 +129,7 @@ test "a report is withdrawn under any of the card's numbers, and a closed card s
   is_closed = each(false, true)
   if is_closed { Fees.close("A2", moment("2027-06-10")) }
 
-  Fees.withdraw(each("A1", "A2"), :purchase, moment("2072-06-10"))
+  Fees.withdraw(each("A1", "A2"), :purchase, moment("2072-06-10"), Clock.now())
   Fees.report(each("A1", "A2"), :purchase, moment("2072-06-10"))
   for number in ["A1", "A2"] {
     expect next_charge(number) == if is_closed { "none" } else { "2028-02" }
@@ -144,7 +153,7 @@ test "a withdrawal that's repeated after a restore charges no month that was let
 
   with Fees = Schedule.restore(copies[each(0..3)]) {
     report("2072-06-10")
-    withdraw("2072-06-10")
+    withdraw_as_of("2072-06-10", "2028-04-10T00:05:00Z")
     Fees.confirm_time(Clock.now())
     expect balance_on("2028-05-11") == 22.50
     expect why("2028-05").starts_with("The 2.50 fee for 2028-05 was charged. ")
@@ -185,13 +194,42 @@ test "a charge that's on its way is still refunded or canceled" {
   expect Ledger.balances["A1"] == left
 }
 
-test "a fee that has come due but hasn't been sent is charged" {
+test "a fee that hasn't been sent keeps its waiver just if its month had begun" {
   sell()
   report("2027-09-20")
-  expect balance_on("2028-02-29") == 25.00
-  Clock.set("2028-03-01T00:04:00Z")
-  withdraw("2027-09-20")
-  expect next_charge() == "2028-03" and balance_on("2028-03-01") == 22.50
+  expect balance_on("2028-01-31") == 25.00
+  Clock.set("2028-02-01")
+  (made_at, next, left): (Str, Str, Money) =
+    each(("2028-02-01T00:00:00Z", "2028-03", 25.00), ("2028-01-31T23:59:59Z", "2028-02", 22.50))
+  withdraw_as_of("2027-09-20", made_at)
+
+  saved = Fees.save()
+  withdraw_as_of("2027-09-20", each("2028-01-31T23:59:59Z", "2028-02-01", "2028-06-01"))
+  expect Fees.save() == saved and next_charge() == next
+  expect balance_on("2028-02-01") == left and next_charge() == "2028-03"
+}
+
+test "a fee that has been sent keeps its waiver, even if the withdrawal was made before its month" {
+  sell()
+  report("2027-09-20")
+  Ledger.fail_next(:refused)
+  expect run_daily_until("2028-02-01") == 1
+  withdraw_as_of("2027-09-20", "2028-01-20")
+  expect balance_on("2028-02-29") == 25.00 and balance_on("2028-03-01") == 22.50
+}
+
+test "a withdrawal that's made at an impossible time is refused, even as a repeat" {
+  sell()
+  report("2027-09-20")
+  if each(false, true) {
+    withdraw_as_of("2027-09-20", each("2000-01-01", "9999-12-31T23:59:59Z"))
+  }
+
+  saved = Fees.save()
+
+  made_at = each(moment("1999-12-31"), moment("2000-01-01") - 1us, moment("9999-12-31") + 24h)
+  expect Fees.withdraw("A1", :purchase, moment("2027-09-20"), made_at) fails :time_out_of_range
+  expect Fees.save() == saved
 }
 
 test "a save keeps a withdrawal, the refund that's owed and the month's other reports" {
@@ -217,13 +255,12 @@ test "a withdrawal that's repeated on an older copy refunds no fee that came aft
 
   with Fees = Schedule.restore(saved) {
     report("2027-09-20")
-    withdraw("2027-09-20")
+    withdraw_as_of("2027-09-20", "2027-01-15")
     expect balance_on("2028-04-11") == 17.50
   }
 }
 
-// To the older copy, this is just the same as the history above. NOTES.md has the open question.
-test "a refund that hasn't reached the ledger is only kept by a copy that has the withdrawal" {
+test "a refund that hasn't reached the ledger is made from any copy" {
   sell()
   older = Fees.save()
   expect balance_on("2028-02-10") == 22.50
@@ -232,15 +269,58 @@ test "a refund that hasn't reached the ledger is only kept by a copy that has th
   Ledger.fail_next(:held_up)
   expect run_due().size == 1
 
-  (saved, left, told): (Text, Money, Str) =
-    each((Fees.save(), 25.00, "was charged and then refunded"), (older, 22.50, "was charged. "))
-  with Fees = Schedule.restore(saved) {
+  with Fees = Schedule.restore(each(Fees.save(), older)) {
     report("2027-09-20")
     withdraw("2027-09-20")
-    expect balance_on("2028-02-11") == left
+    expect balance_on("2028-02-11") == 25.00
 
     Ledger.deliver_held()
-    expect balance_on("2028-02-12") == 25.00 and why("2028-02").contains(told)
+    expect balance_on("2028-02-12") == 25.00
+    expect why("2028-02").contains("was charged and then refunded")
+  }
+}
+
+fn repeat_every_call() {
+  Fees.issue("A1", Terms { monthly_fee: 2.50 }, moment("2027-01-15"))
+  report("2028-02-20")
+  withdraw_as_of("2028-02-20", "2028-04-10T09:00:00Z")
+  Fees.confirm_time(Clock.now())
+}
+
+test "a repeated withdrawal keeps its refunds and earns no more, however often it's restored" {
+  sell()
+  expect balance_on("2028-01-20") == 25.00
+  saved = each(Fees.save(), Schedule.new().save())
+  expect balance_on("2028-04-10") == 17.50
+  Clock.set("2028-04-10T09:00:00Z")
+  report("2028-02-20")
+  withdraw("2028-02-20")
+
+  with Fees = Schedule.restore(saved) {
+    repeat_every_call()
+    expect balance_on("2028-04-11") == 22.50 and balance_on("2028-05-01") == 20.00
+    expect balance_on("2028-05-10") == 20.00
+  }
+
+  with Fees = Schedule.restore(saved) {
+    repeat_every_call()
+    expect balance_on("2028-05-11") == 20.00
+  }
+}
+
+test "a withdrawal that was saved without a time counts for the months that it had sent" {
+  saved = `{"cards":{"A1":{"id":"A1","terms":{"monthly_fee":2.50,"dormant_months":12},`
+    + `"sold_at":"2027-01-15T00:00:00.000Z","activities":[],"withdrawn":[{"activity":`
+    + `{"kind":"purchase","at":"2027-09-20T00:00:00.000Z"},"last_sent":"2028-02"}],`
+    + `"outcomes":[{"charged":2.50}],"last_sent":"2028-02"}}}`
+  sell()
+  expect balance_on("2028-02-29") == 22.50
+
+  with Fees = Schedule.restore(saved) {
+    withdraw_as_of("2027-09-20", "2028-03-01")
+    expect Fees.save() == saved and balance_on("2028-03-01") == 22.50
+    expect why("2028-02").contains("was charged and then refunded")
+    expect why("2028-03").starts_with("The 2.50 fee for 2028-03 was charged. ")
   }
 }
 
