@@ -395,3 +395,34 @@ test "a withdrawal just after a restore keeps the waiver that had been sent" {
     expect balance_on("2028-03-01") == 22.50
   }
 }
+
+test "support says that a waiver hangs on its report, until the fee has been sent" {
+  sell()
+  report("2027-09-20")
+  expect balance_on("2028-01-20") == 25.00
+  planned = "It is to be waived, because of a purchase on 2027-09-20"
+  expect why("2028-02")
+    == "The 2.50 fee for 2028-02 is not due until 2028-02-01. {planned}, unless that report is "
+      + "withdrawn."
+
+  // A withdrawal that was made in January may still be on its way.
+  Clock.set("2028-02-01")
+  expect why("2028-02").ends_with("{planned}, unless that report is withdrawn.")
+
+  Ledger.fail_next(:refused)
+  expect run_daily_until("2028-02-01") == 1
+  expect why("2028-02").contains("{planned}. The last try failed")
+  expect balance_on("2028-02-02") == 25.00
+  expect why("2028-02")
+    == "The 2.50 fee for 2028-02 was not charged, because of a purchase on 2027-09-20, within the "
+      + "dormant period."
+}
+
+test "support says that a cancellation hangs on its report" {
+  sell()
+  report_2072()
+  expect why("2028-02").ends_with(
+    "it will not be collected, because of a purchase on 2072-06-10. That holds unless that report "
+      + "is withdrawn."
+  )
+}
