@@ -180,12 +180,7 @@ fn Issuer.earlier_report(self, back: Size) -> Activity? {
 
 fn Issuer.withdraw(edit self, report: Activity) {
   @call(:withdraw(@any_number(), report, Clock.now()))
-  if not @model.withdrawn.has(report) {
-    @model.withdrawn[report] = this_month()
-
-    // What support has said of the later months no longer holds.
-    @ruled_out.retain(month => month <= this_month())
-  }
+  if not @model.withdrawn.has(report) { @model.withdrawn[report] = this_month() }
 }
 
 fn Issuer.close(edit self, date: Date) {
@@ -362,9 +357,12 @@ test "whatever fails, the months after a closing get one request between them" (
   }
 }
 
+const to_be_charged = "It is to be charged"
+const unless_withdrawn = "unless that report is withdrawn"
+
 // Whether a holder who hears this should be ready to pay the fee.
 fn warns_of_a_charge(told: Str) -> Bool {
-  ["It is to be charged", "was charged. The", "Unless a charge was already sent"].any(
+  [to_be_charged, unless_withdrawn, "was charged. The", "Unless a charge was already sent"].any(
     words => told.contains(words)
   )
 }
@@ -389,4 +387,35 @@ test "whenever a holder asks, they're warned of each fee that they end up paying
   // Requests that were held up get there first, which is the worst order for the holder.
   issuer.take_step(Step { wait: 0, event: :deliver_held, fault: none })
   for month in issuer.ruled_out { expect cost(month) == 0 }
+}
+
+// The worst case is that every report was withdrawn long ago, and that the schedule only hears now.
+test "support warns of a withdrawal wherever one could bring a fee back" (
+  rate: Rate,
+  period: Period,
+  steps: Steps,
+  wait: Days,
+) {
+  var issuer = Issuer.new(rate.fee, period)
+  for step in steps { issuer.take_step(step) }
+  Clock.advance(wait * 24h)
+
+  var worst = Schedule.restore(issuer.schedule)
+  for report in issuer.model.reports {
+    worst.withdraw("ann", report.kind, report.at, issuer.model.sold_on.start_of_day())
+  }
+
+  last_month = this_month().plus_months(3) else panic("these dates are recent")
+  for month in issuer.model.sold_on.year_month().through(last_month) {
+    told = "{issuer.explain(month)}"
+    later = "{worst.explain("ann", month, Clock.now())}"
+    comes_back = later.contains(to_be_charged) and not told.contains(to_be_charged)
+
+    // A month that has begun may have been charged already, and then only a waiver gets that back.
+    loses_refund = month <= this_month()
+      and ["to be waived", "being refunded"].any(
+        words => told.contains(words) and not later.contains(words)
+      )
+    expect told.contains(unless_withdrawn) == (comes_back or loses_refund)
+  }
 }
