@@ -2,6 +2,7 @@
 
 ## Open questions about the spec
 1. **Can your tasks say which card was first, if two of their runs ever go at once?** The schedule can't see where a run of your own tasks begins, so it takes a card's second failure as its run in first place. Two runs that start together and are both stopped can cut a card short twice. Rule 8 then needs `run_card(id, may_be_first: id == due[0])`. `run_due` does that itself, and one run at a time needs no change, however many tasks share it.
+2. **Can a withdrawal reach the schedule in a later month than it was made in?** If that month's waiver or refund has been sent by then, the report counts for it, and support promises so. But a copy from before the request doesn't know of it, and your rule then decides the month without the report. So if the ledger never got that request, a restore can still break rule 6. It can't if each withdrawal is dated when the schedule is first told of it, by the clock that the runs use.
 
 ## Rules that must always hold
 1. If I made a purchase, a reload or a balance check in the dormant period before a fee came due, that fee costs me nothing. A report doesn't count if it was withdrawn before the fee came due, and before it was sent.
@@ -9,7 +10,7 @@
 3. A fee never takes more than is on my card, so my balance never goes negative.
 4. I'm charged at most once for any month, however often the fee is retried.
 5. A charge is exactly the amount that was printed when my card was sold, and never a later rate.
-6. Support never tells me that a fee wasn't taken when it was, or that it won't be when it still can. Only a withdrawal changes that answer, for a fee that hasn't come due.
+6. Support never tells me that a fee wasn't taken when it was, or that it won't be when it still can.
 7. A run whose clock is more than 35 days past the last run or confirmation moves no money.
 8. Other people's stuck cards can't hold up my refund for good.
 9. Support never tells me that a fee isn't due once it has been sent for collection.
@@ -31,6 +32,7 @@
 - A report for a card that hasn't been issued is refused, and so is a sale or a report that's dated outside the years 2000 to 9999 in UTC. A saved copy that holds an earlier date still restores, and such a card is charged by that date until it's closed.
 - Activity that's dated in the future is accepted, so that a till with a fast clock can't lose it. Nothing is charged until a whole period after that date, however far off it is, unless it's withdrawn.
 - A withdrawn report goes on counting for each month that had begun when the withdrawal was made, sent or not, and for any whose request the schedule knew to have been sent when it was told. It counts for no other. So those months keep their waivers, cancellations and refunds, and support may still name the report for them.
+- Support says that a waiver or a cancellation holds "unless that report is withdrawn" until the fee has been sent, even once its month has begun, since a withdrawal may arrive late. It leaves that out if a closing, or a report that's already withdrawn and still counts, makes the fee safe.
 - A report is known by its card, its kind and its exact time, so one withdrawal covers every time that it was sent. The month's other reports still count.
 - A withdrawal is for good. Repeating it, even with another time, or repeating the report, is accepted and changes nothing. So a withdrawal that's dated too late lets off the months until then, and can't be corrected.
 - A withdrawal is refused if it's made at a time outside the years 2000 to 9999, even as a repeat. It's also refused for an unknown card, or for a report that the card never had, so it can't be made ahead of the report. A closed card accepts it, and stays closed.

@@ -200,6 +200,15 @@ pub fn Card.has_withdrawn(self, activity: Activity) -> Bool {
   @withdrawals().any(withdrawal => withdrawal.activity == activity)
 }
 
+// Whether a report that's already withdrawn counts for a month's fee, from the start of its dormant
+// period until the start of another month. No withdrawal can change that.
+pub fn Card.has_lasting_report(self, month: MonthNumber, until: Int) -> Bool {
+  @withdrawals().any(
+    withdrawal => withdrawal.counts_for(month)
+      and month - @terms.dormant_months <= month_of(withdrawal.activity.at) < until
+  )
+}
+
 pub spec fn Card.was_used_in(self, month: Int) -> Bool {
   @activities.any(activity => month_of(activity.at) == month)
 }

@@ -2,7 +2,7 @@
 
 import time { YearMonth }
 import ./card { Card }
-import ./months { month_number, month_of }
+import ./months { MonthNumber, month_count, month_number, month_of }
 import ./posting { Action, FailedTry, Outcome }
 import ./terms { Activity, Terms }
 
@@ -24,6 +24,8 @@ pub data Explanation {
   last_activity: Activity?,
   status: Status,
   closed_at: Moment? = none,
+  // The status has a waiver or a cancellation, but a withdrawal could still bring the fee back.
+  unless_withdrawn: Bool = false,
 }
 
 pub fn explain(card: Card, month: YearMonth, now: Moment) -> Explanation {
@@ -35,13 +37,28 @@ pub fn explain(card: Card, month: YearMonth, now: Moment) -> Explanation {
     none => not card.was_used_between(month_number(month), 0, month_number(month))
   }
 
+  told = status(card, month, now, failure_to_show(card))
   Explanation {
     month,
     terms: card.terms,
     sold_at: card.sold_at,
     last_activity: card.latest_activity(month_number(month), 0, month_number(month)),
-    status: status(card, month, now, failure_to_show(card)),
+    status: told,
     closed_at: card.closed_at,
+    unless_withdrawn: could_come_back(card, month_number(month), told),
+  }
+}
+
+// A fee is only safe once it has been sent. That its month has begun isn't enough, since the
+// schedule may yet hear of a withdrawal that was made before then.
+fn could_come_back(card: Card, month: MonthNumber, told: Status) -> Bool {
+  if card.was_sent(month) { return false }
+  match told {
+    // A restored copy may not know that this was charged, and then nothing but a waiver will do.
+    :unconfirmed(:waive(_), _) => not card.has_lasting_report(month, month)
+    :not_due(:waive(_) | :cancel(_)) | :unconfirmed(:cancel(_), _) =>
+      card.closed_at is none and not card.has_lasting_report(month, month_count)
+    else => false
   }
 }
 
@@ -162,9 +179,13 @@ fn Explanation.verdict(self, outcome: Outcome) -> Text {
 // Only an action that refunds can promise that the fee won't be paid.
 fn Explanation.plan(self, action: Action) -> Text {
   dropped = "Unless a charge was already sent, it will not be collected"
+  unless = "unless that report is withdrawn"
   match action {
     :charge => "It is to be charged if the card stays unused and the balance covers it."
+    :waive(activity) if @unless_withdrawn => "It is to be waived, because of {activity}, {unless}."
     :waive(activity) => "It is to be waived, because of {activity}."
+    :cancel(activity) if @unless_withdrawn =>
+      "{dropped}, because of {activity}. That holds {unless}."
     :cancel(activity) => "{dropped}, because of {activity}."
     :expire => "{dropped}, because {@month} has ended."
     :stop => "{dropped}, because {@closing()}."

@@ -28,7 +28,9 @@ test "a fee that isn't due says what is expected" {
       + "stays unused and the balance covers it."
 
   Fees.report("ann", :reload, moment("2027-05-05"))
-  expect why("2028-02").ends_with("It is to be waived, because of a reload on 2027-05-05.")
+  expect why("2028-02").ends_with(
+    "It is to be waived, because of a reload on 2027-05-05, unless that report is withdrawn."
+  )
 }
 
 test "a charge names the card's last use before it" {

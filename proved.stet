@@ -320,6 +320,48 @@ pub fn take_back(start: Card, mistake: Activity, made_at: Moment, month: MonthNu
   card
 }
 
+// Support is asked about a month, and then any reports are withdrawn, as of any times. If support
+// didn't warn of that, what it promised still holds.
+pub fn withdraw_after_asking(
+  start: Card,
+  month: YearMonth,
+  now: Moment,
+  withdrawals: [(Activity, Moment)],
+) -> Card {
+  spec number = month_number(month)
+  spec told = explain(start, month, now)
+
+  // A fee that was to be waived or canceled is never requested.
+  claim if told.status is :not_due(action) | :unconfirmed(action, _)
+      and action is :waive(_) | :cancel(_)
+      and not told.unless_withdrawn {
+    every later: Moment { result.action_for(number, later) is not :charge }
+  }
+
+  // One that may have been taken, and was to be waived or refunded, is still to cost nothing.
+  claim if told.status is :unconfirmed(:waive(_), _) | :refund_owed(_, _)
+      and not told.unless_withdrawn {
+    result.must_be_free(number)
+  }
+
+  spec is_fixed = start.was_sent(number) or start.outcome(number) is not none
+  var card = copy start
+  for (report, made_at) in withdrawals {
+    invariant card.closed_at == start.closed_at and card.outcomes == start.outcomes
+    invariant card.terms == start.terms and card.sold_at == start.sold_at
+    invariant every withdrawal in start.withdrawals() { card.withdrawals().has(withdrawal) }
+    invariant if is_fixed {
+      (card.was_sent(number) or card.outcome(number) is not none)
+        and card.must_be_free(number) == start.must_be_free(number)
+        and card.is_dormant(number) == start.is_dormant(number)
+    }
+
+    if card.has_report(report) { card.withdraw(report, made_at) }
+  }
+
+  card
+}
+
 // Has a try fail for one reason, and the same try of the same card for another. Support is told
 // just the same, so nothing that the ledger says can be read out.
 pub fn explain_failures(

@@ -5,6 +5,8 @@ import ./issuer { run_daily_until, sell, why }
 
 with dormancy
 
+const unless = "unless that report is withdrawn"
+
 fn report(at: Str) { Fees.report("A1", :purchase, moment(at)) }
 
 fn withdraw(at: Str) { Fees.withdraw("A1", :purchase, moment(at), Clock.now()) }
@@ -68,7 +70,7 @@ test "the card's other reports still count" {
 
   withdraw("2027-09-20")
   expect next_charge() == "2028-04"
-  expect why("2028-03").ends_with("It is to be waived, because of a balance check on 2027-03-05.")
+  expect why("2028-03").ends_with("waived, because of a balance check on 2027-03-05, {unless}.")
   expect balance_on("2028-03-31") == 25.00 and balance_on("2028-04-01") == 22.50
 }
 
@@ -80,7 +82,7 @@ test "a month is used until its last report is withdrawn" {
   first = each(0, 1)
   withdraw(dates[first])
   expect next_charge() == "2028-10"
-  expect why("2028-09").ends_with("waived, because of a purchase on {dates[1 - first]}.")
+  expect why("2028-09").ends_with("waived, because of a purchase on {dates[1 - first]}, {unless}.")
 
   withdraw(dates[1 - first])
   expect next_charge() == "2028-02"
@@ -344,7 +346,7 @@ test "a report is withdrawn from an earlier version's copy, and the month's othe
       }
     }
 
-    expect why("2028-09").ends_with("waived, because of a balance check on 2027-09-05.")
+    expect why("2028-09").ends_with("waived, because of a balance check on 2027-09-05, {unless}.")
   }
 }
 
@@ -402,12 +404,11 @@ test "support says that a waiver hangs on its report, until the fee has been sen
   expect balance_on("2028-01-20") == 25.00
   planned = "It is to be waived, because of a purchase on 2027-09-20"
   expect why("2028-02")
-    == "The 2.50 fee for 2028-02 is not due until 2028-02-01. {planned}, unless that report is "
-      + "withdrawn."
+    == "The 2.50 fee for 2028-02 is not due until 2028-02-01. {planned}, {unless}."
 
   // A withdrawal that was made in January may still be on its way.
   Clock.set("2028-02-01")
-  expect why("2028-02").ends_with("{planned}, unless that report is withdrawn.")
+  expect why("2028-02").ends_with("{planned}, {unless}.")
 
   Ledger.fail_next(:refused)
   expect run_daily_until("2028-02-01") == 1
@@ -422,7 +423,18 @@ test "support says that a cancellation hangs on its report" {
   sell()
   report_2072()
   expect why("2028-02").ends_with(
-    "it will not be collected, because of a purchase on 2072-06-10. That holds unless that report "
-      + "is withdrawn."
+    "it will not be collected, because of a purchase on 2072-06-10. That holds {unless}."
   )
+}
+
+test "support doesn't warn of a withdrawal that couldn't bring the fee back" {
+  sell()
+  report("2027-09-20")
+  if each(false, true) {
+    Fees.close("A1", moment("2028-12-31"))
+  } else {
+    withdraw_as_of("2027-09-20", "2028-02-01")
+  }
+
+  expect why("2028-02").ends_with("It is to be waived, because of a purchase on 2027-09-20.")
 }
