@@ -247,3 +247,17 @@ test "a card that was saved with an empty sale date can be closed as of its real
     expect run_daily_until("2027-05-01") == 0 and Ledger.balances["A1"] == 25.00
   }
 }
+
+test "a card is to close until the time of its closing, and then was closed" {
+  sell()
+  expect run_daily_until("2028-02-10") == 0
+  close("2028-12-31")
+  expect run_daily_until("2028-04-10") == 0
+  reason = "The 2.50 fee for 2028-03 was not charged, because the card"
+  expect why("2028-03") == "{reason} is to close on 2028-12-31."
+
+  Clock.set("2028-12-30T23:59:59Z")
+  expect why("2028-03") == "{reason} is to close on 2028-12-31."
+  Clock.set(each("2028-12-31", "2029-01-02"))
+  expect why("2028-03") == "{reason} was closed on 2028-12-31."
+}
