@@ -62,6 +62,12 @@ fn Model.is_past_closing(self, month: YearMonth) -> Bool {
   @closings.any(closing => max(closing.at, closing.reported_at) < month.first_day().start_of_day())
 }
 
+// The truth about a card's closing, as of now.
+fn Model.closing(self) -> Text {
+  at = @closings.map(closing => closing.at).min() else panic("it has a closing")
+  "the card {if Clock.now() < at { "is to close" } else { "was closed" }} on {time.date(at)}"
+}
+
 fn Model.period_start(self, month: YearMonth) -> Date {
   month.first_day().plus_months(-@period) else panic("these dates are recent")
 }
@@ -315,10 +321,8 @@ test "whatever fails, the holder isn't harmed and support is told the truth" (
     if issuer.model.sold_on >= issuer.model.period_start(month) {
       expect charges.is_empty() and told.status == :too_early
     } else if told.status is :closed {
-      closed_at = issuer.model.closings.map(closing => closing.at).min() else panic("it's closed")
       expect charges.is_empty()
-      expect "{told}"
-        == "There is no fee for {month}, because the card was closed on {time.date(closed_at)}."
+      expect "{told}" == "There is no fee for {month}, because {issuer.model.closing()}."
     } else {
       expect told.status is :settled(outcome) and outcome.cost() == cost(month)
 
@@ -381,6 +385,7 @@ test "whenever a holder asks, they're warned of each fee that they end up paying
     for month in issuer.model.sold_on.year_month().through(next_month) {
       told = schedule.explain("ann", month, Clock.now())
       if not warns_of_a_charge("{told}") { issuer.ruled_out.add(month) }
+      if "{told}".contains("close") { expect "{told}".contains(issuer.model.closing()) }
     }
   }
 
