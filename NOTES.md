@@ -38,7 +38,7 @@
 - A withdrawal is refused if it's made at a time outside the years 2000 to 9999, even as a repeat. It's also refused for an unknown card, or for a report that the card never had, so it can't be made ahead of the report. A closed card accepts it, and stays closed.
 - The ledger keeps closed cards for good. A card that it has dropped, or whose charge it has lost, fails on every run that tries it.
 - From a card's first fee month until it's closed, the ledger gets a request for every month, even one that charges nothing.
-- A closing is for good. If a card is closed twice, the earlier time stands, and that's the date that support gives.
+- A closing is for good. If a card is closed twice, the earlier time stands, and that's the date that support gives. Until that time, support says that the card "is to close".
 - A closing is refused for an unknown card, a time outside the years 2000 to 9999, or a time before the sale.
 - A card counts as closed once its closing is reported, even if that's dated in the future. No new charge is sent, and it can't be replaced. A fee that came due before the closing's time, and was already sent, stands if it reaches the ledger first.
 - A closed card still takes reports, and a late one earns its refund. A reload doesn't reopen it.

@@ -24,6 +24,7 @@ pub data Explanation {
   last_activity: Activity?,
   status: Status,
   closed_at: Moment? = none,
+  is_yet_to_close: Bool = false,  // That time is still to come.
   // The status has a waiver or a cancellation, but a withdrawal could still bring the fee back.
   unless_withdrawn: Bool = false,
 }
@@ -45,6 +46,7 @@ pub fn explain(card: Card, month: YearMonth, now: Moment) -> Explanation {
     last_activity: card.latest_activity(month_number(month), 0, month_number(month)),
     status: told,
     closed_at: card.closed_at,
+    is_yet_to_close: card.closed_at is some(at) and now < at,
     unless_withdrawn: could_come_back(card, month_number(month), told),
   }
 }
@@ -198,11 +200,8 @@ fn Explanation.period(self) -> Text { "The {@terms.dormant_months}-month dormant
 fn Explanation.sale(self) -> Text { "the card's sale on {time.date(@sold_at)}" }
 
 fn Explanation.closing(self) -> Text {
-  if @closed_at is some(at) {
-    "the card was closed on {time.date(at)}"
-  } else {
-    "the card was closed"
-  }
+  closes: Str = if @is_yet_to_close { "the card is to close" } else { "the card was closed" }
+  if @closed_at is some(at) { "{closes} on {time.date(at)}" } else { closes }
 }
 
 fn retry_note(failure: FailedTry?) -> Text {
