@@ -539,7 +539,7 @@ internal fn Schedule.end_turn(edit self, failure: FailedTry, may_be_first: Bool)
 
   if queue.end_turn(@first_number(failure.card_id), failure.problem is :canceled, may_be_first) {
     // This looks at every card, but only once in a run.
-    queue.pass_on(@cards.keys().filter(id => @cards[id].next_request(failure.at) is not none))
+    queue.pass_on(@cards.filter_map((_, card) => card.next_request(failure.at)?.card_id))
   }
 
   @queue = queue
