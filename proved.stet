@@ -347,8 +347,6 @@ pub fn withdraw_after_asking(
   spec is_fixed = start.was_sent(number) or start.outcome(number) is not none
   var card = copy start
   for (report, made_at) in withdrawals {
-    invariant card.closed_at == start.closed_at and card.outcomes == start.outcomes
-    invariant card.terms == start.terms and card.sold_at == start.sold_at
     invariant every withdrawal in start.withdrawals() { card.withdrawals().has(withdrawal) }
     invariant if is_fixed {
       (card.was_sent(number) or card.outcome(number) is not none)
