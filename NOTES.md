@@ -1,9 +1,5 @@
 # Notes
 
-## Open questions about the spec
-1. **Can your tasks say which card was first, if two of their runs ever go at once?** The schedule can't see where a run of your own tasks begins, so it takes a card's second failure as its run in first place. Two runs that start together and are both stopped can cut a card short twice. Rule 8 then needs `run_card(id, may_be_first: id == due[0])`. `run_due` does that itself, and one run at a time needs no change, however many tasks share it.
-2. **Can a withdrawal reach the schedule in a later month than it was made in?** If that month's waiver or refund has been sent by then, the report counts for it, and support promises so. But a copy from before the request doesn't know of it, and your rule then decides the month without the report. So if the ledger never got that request, a restore can still break rule 6. It can't if each withdrawal is dated when the schedule is first told of it, by the clock that the runs use.
-
 ## Rules that must always hold
 1. If I made a purchase, a reload or a balance check in the dormant period before a fee came due, that fee costs me nothing. A report doesn't count if it was withdrawn before the fee came due, and before it was sent.
 2. No fee is taken until the whole disclosed period has passed since my card was sold.
