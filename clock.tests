@@ -1,32 +1,19 @@
 // Runs whose clock is wrong, through the package's public names alone.
 
-import ./dormancy {
-  ClockJump, Fees, Ledger, Request, Schedule, Terms, moment, month, run_card, run_due,
-}
+import ./dormancy { ClockJump, Fees, Ledger, Request, Schedule, moment, month, run_card, run_due }
+import ./issuer { movements, run_on, sell }
 
 with dormancy
-
-fn sell() {
-  Fees.issue("ann", Terms { monthly_fee: 2.50 }, moment("2027-01-15"))
-  Ledger.balances["ann"] = 25.00
-}
-
-fn run_on(date: Str) {
-  Clock.set(date)
-  expect run_due().is_empty()
-}
 
 fn expect_refusal_on(date: Str) {
   Clock.set(date)
   expect run_due() fails ClockJump { .. }
 }
 
-fn months_charged() -> List<Text> { Ledger.movements.map(moved => "{moved.month}") }
-
 test "a run with a clock ten years ahead charges nothing" {
   sell()
   Fees.report("ann", :purchase, moment("2027-05-20"))
-  run_on("2027-06-01")
+  expect run_on("2027-06-01").is_empty()
   saved = Fees.save()
 
   with Fees = Schedule.restore(saved) {
@@ -36,42 +23,42 @@ test "a run with a clock ten years ahead charges nothing" {
     expect run_card("ann") fails ClockJump(refusal) and refusal == jump
     expect Ledger.balances["ann"] == 25.00 and Ledger.post never called and Fees.save() == saved
 
-    run_on("2027-06-02")
+    expect run_on("2027-06-02").is_empty()
     expect Fees.next_charge("ann", Clock.now()) == month("2028-06")
   }
 }
 
 test "a run exactly 35 days on goes ahead, and one a second later never does" {
   sell()
-  run_on("2028-01-27")
+  expect run_on("2028-01-27").is_empty()
   for _ in 0..2 { expect_refusal_on("2028-03-02T00:00:01Z") }
 
-  run_on("2028-03-02")
-  expect months_charged() == ["2028-03"] and Ledger.balances["ann"] == 22.50
+  expect run_on("2028-03-02").is_empty()
+  expect movements() == ["2028-03 -2.50"] and Ledger.balances["ann"] == 22.50
 }
 
 test "after an outage, runs go ahead once the time is confirmed" {
   sell()
-  run_on("2028-01-31")
+  expect run_on("2028-01-31").is_empty()
   expect_refusal_on("2028-05-10")
 
   Fees.confirm_time(moment("2028-05-10"))
   expect Ledger.post never called and Ledger.balances["ann"] == 25.00
 
-  run_on("2028-05-10")
-  expect months_charged() == ["2028-05"] and Ledger.balances["ann"] == 22.50
+  expect run_on("2028-05-10").is_empty()
+  expect movements() == ["2028-05 -2.50"] and Ledger.balances["ann"] == 22.50
 }
 
 test "a mistaken confirmation can be undone" {
   sell()
-  run_on("2027-06-01")
+  expect run_on("2027-06-01").is_empty()
   Fees.confirm_time(moment("2037-06-01"))
   Fees.confirm_time(moment("2027-06-01"))
 
   Clock.set("2027-07-07")
   expect run_due() fails ClockJump(refusal)
     and refusal == ClockJump { last_run: moment("2027-06-01"), now: moment("2027-07-07") }
-  run_on("2027-07-06")
+  expect run_on("2027-07-06").is_empty()
 }
 
 test "a copy from before runs were remembered believes its first clock" {
@@ -80,8 +67,8 @@ test "a copy from before runs were remembered believes its first clock" {
   Ledger.balances["ann"] = 22.50
 
   with Fees = Schedule.restore(saved) {
-    run_on("2028-06-01")
-    expect months_charged() == ["2028-06"] and Ledger.balances["ann"] == 20.00
+    expect run_on("2028-06-01").is_empty()
+    expect movements() == ["2028-06 -2.50"] and Ledger.balances["ann"] == 20.00
     expect_refusal_on("2028-08-01")
   }
 }
@@ -98,12 +85,11 @@ JumpingLedger is Ledger {
 
 test "a run stops if the clock jumps in the middle of it" {
   sell()
-  Fees.issue("bo", Terms { monthly_fee: 2.50 }, moment("2027-01-15"))
-  Ledger.balances["bo"] = 25.00
+  sell("bo")
 
   with Ledger = JumpingLedger {} { expect_refusal_on("2028-02-01") }
-  expect months_charged() == ["2028-02"] and Ledger.balances["bo"] == 25.00
-  run_on("2028-02-02")
+  expect movements() == ["2028-02 -2.50"] and Ledger.balances["bo"] == 25.00
+  expect run_on("2028-02-02").is_empty()
 }
 
 test "a run of a card that doesn't exist isn't counted" {
@@ -139,7 +125,7 @@ fn start(scope: Scope) -> ClockJump? {
 
 test "a run goes ahead just if it's within 35 days of the latest one that did" (runs: Runs) {
   sell()
-  run_on("2028-01-20")
+  expect run_on("2028-01-20").is_empty()
   var latest = Clock.now(), saved = Fees.save()
   for run in runs {
     limit = latest + 35 * 24h

@@ -5,30 +5,30 @@ import ./issuer { run_daily_until, sell, why }
 
 with dormancy
 
-fn close(at: Str) { Fees.close("A1", moment(at)) }
+fn close(at: Str) { Fees.close("ann", moment(at)) }
 
 fn charge_february_to_april() {
   sell()
-  expect run_daily_until("2028-04-10") == 0 and Ledger.balances["A1"] == 17.50
+  expect run_daily_until("2028-04-10") == 0 and Ledger.balances["ann"] == 17.50
 }
 
 test "a spent card that's closed gets one request, and a reload doesn't reopen it" {
   sell()
   expect run_daily_until("2027-03-10") == 0
-  Ledger.balances["A1"] = 0.00
-  Fees.report("A1", :purchase, moment("2027-03-10"))
+  Ledger.balances["ann"] = 0.00
+  Fees.report("ann", :purchase, moment("2027-03-10"))
   close("2027-03-10")
 
   expect run_daily_until("2030-12-31") == 0 and Ledger.post.calls.size == 1
   expect Fees.due_cards(moment("9999-12-31")).is_empty()
-  expect Fees.next_charge("A1", Clock.now()) is none
+  expect Fees.next_charge("ann", Clock.now()) is none
   expect why("2029-06") == "There is no fee for 2029-06, because the card was closed on 2027-03-10."
 
   expect run_daily_until("2031-01-04") == 0
-  Ledger.balances["A1"] += 10.00
-  Fees.report("A1", :reload, moment("2031-01-05"))
+  Ledger.balances["ann"] += 10.00
+  Fees.report("ann", :reload, moment("2031-01-05"))
   expect run_daily_until("2032-06-01") == 0
-  expect Ledger.balances["A1"] == 10.00 and Ledger.post.calls.size == 1
+  expect Ledger.balances["ann"] == 10.00 and Ledger.post.calls.size == 1
 }
 
 test "the months after a closing get one request, even after an outage or a restore" {
@@ -70,8 +70,8 @@ test "a save keeps a closing" {
   expect run_daily_until(each("2028-04-10", "2028-04-11", "2028-05-01")) == 0
 
   with Fees = Schedule.restore(Fees.save()) {
-    expect run_daily_until("2028-07-01") == 0 and Ledger.balances["A1"] == 22.50
-    expect Fees.explain("A1", month("2028-06"), Clock.now()).status == :closed
+    expect run_daily_until("2028-07-01") == 0 and Ledger.balances["ann"] == 22.50
+    expect Fees.explain("ann", month("2028-06"), Clock.now()).status == :closed
   }
 }
 
@@ -84,7 +84,7 @@ test "a late closing has the fees since then refunded" {
         + "closed on 2028-03-01."
   }
 
-  expect run_daily_until("2028-04-11") == 0 and Ledger.balances["A1"] == 22.50
+  expect run_daily_until("2028-04-11") == 0 and Ledger.balances["ann"] == 22.50
   expect why("2028-02").starts_with("The 2.50 fee for 2028-02 was charged. ")
   expect why("2028-03")
     == "The 2.50 fee for 2028-03 was charged and then refunded, because the card was closed on "
@@ -94,7 +94,7 @@ test "a late closing has the fees since then refunded" {
 test "a fee that came due just before the closing stands" {
   charge_february_to_april()
   close(each("2028-03-01T00:00:01Z", "2028-03-01T00:00:00.000001Z"))
-  expect run_daily_until("2028-04-11") == 0 and Ledger.balances["A1"] == 20.00
+  expect run_daily_until("2028-04-11") == 0 and Ledger.balances["ann"] == 20.00
 }
 
 test "of two closings the earlier stands, and support gives its date" {
@@ -106,7 +106,7 @@ test "of two closings the earlier stands, and support gives its date" {
     if runs_between { expect run_due().is_empty() }
   }
 
-  expect run_due().is_empty() and Ledger.balances["A1"] == 22.50
+  expect run_due().is_empty() and Ledger.balances["ann"] == 22.50
   expect why("2028-04").ends_with("refunded, because the card was closed on 2028-03-01.")
 }
 
@@ -126,7 +126,7 @@ test "a closing refunds fees that an older copy never heard of" {
           + "charged. If it was, it is to be refunded, because the card was closed on 2028-03-01."
     }
 
-    expect run_due().is_empty() and Ledger.balances["A1"] == 22.50
+    expect run_due().is_empty() and Ledger.balances["ann"] == 22.50
     for fee_month in ["2028-03", "2028-04"] {
       expect why(fee_month).contains("was charged and then refunded, because the card was closed")
     }
@@ -146,7 +146,7 @@ test "a fee that the ledger never got isn't charged after a closing" {
 
   expect run_daily_until("2028-02-04") == 1
   Ledger.is_down = false
-  expect run_daily_until("2028-04-01") == 0 and Ledger.balances["A1"] == 25.00
+  expect run_daily_until("2028-04-01") == 0 and Ledger.balances["ann"] == 25.00
   expect why("2028-02")
     == "The 2.50 fee for 2028-02 was not charged, because the card was closed on 2028-02-03."
 }
@@ -160,11 +160,11 @@ test "a fee that was taken before the closing stands, until a late report" {
   close("2028-02-03")
 
   Ledger.is_down = false
-  expect run_daily_until(each("2028-02-05", "2028-06-01")) == 0 and Ledger.balances["A1"] == 22.50
+  expect run_daily_until(each("2028-02-05", "2028-06-01")) == 0 and Ledger.balances["ann"] == 22.50
   expect why("2028-02").starts_with("The 2.50 fee for 2028-02 was charged. ")
 
-  Fees.report("A1", :purchase, moment("2027-12-01"))
-  expect run_due().is_empty() and Ledger.balances["A1"] == 25.00
+  Fees.report("ann", :purchase, moment("2027-12-01"))
+  expect run_due().is_empty() and Ledger.balances["ann"] == 25.00
 }
 
 test "a charge that's on its way stands just if it came due and arrives first" {
@@ -181,15 +181,15 @@ test "a charge that's on its way stands just if it came due and arrives first" {
   if arrives_first { Ledger.deliver_held() }
   expect run_due().is_empty()
   Ledger.deliver_held()
-  expect Ledger.balances["A1"] == left
+  expect Ledger.balances["ann"] == left
 }
 
 test "a closing that's dated in the future stops new charges at once" {
   sell()
   expect run_daily_until("2028-02-10") == 0
   close(each("2028-05-20", "9999-12-31T23:59:59Z"))
-  expect Fees.next_charge("A1", Clock.now()) is none
-  expect run_daily_until("2028-07-01") == 0 and Ledger.balances["A1"] == 22.50
+  expect Fees.next_charge("ann", Clock.now()) is none
+  expect run_daily_until("2028-07-01") == 0 and Ledger.balances["ann"] == 22.50
   expect Ledger.post.calls.size == 2
 }
 
@@ -200,7 +200,7 @@ test "a closing's refund is retried, and made once" {
   expect run_due().size == 1 and why("2028-04").contains("The last try failed")
   expect run_due().is_empty()
   Ledger.deliver_held()
-  expect Ledger.balances["A1"] == 20.00
+  expect Ledger.balances["ann"] == 20.00
 }
 
 test "a closing's refund that the ledger didn't make stays owed" {
@@ -209,25 +209,25 @@ test "a closing's refund that the ledger didn't make stays owed" {
   answer: Outcome = each(:charged(2.50), :closed, :refunded_on_closing(2.49))
   Ledger.post.answer_next(:posted(answer))
   expect run_due().map(failure => failure.problem) == [:bad_answer]
-  expect run_due().is_empty() and Ledger.balances["A1"] == 20.00
+  expect run_due().is_empty() and Ledger.balances["ann"] == 20.00
 }
 
 test "the ledger can't close a card" {
   sell()
   answer: Outcome = each(:closed, :refunded_on_closing(2.50))
   Ledger.post.answer_next(:posted(answer))
-  expect run_daily_until("2028-02-02") == 1 and Ledger.balances["A1"] == 22.50
+  expect run_daily_until("2028-02-02") == 1 and Ledger.balances["ann"] == 22.50
 }
 
 test "a closing is refused for an unknown card, an impossible time or one before the sale" {
   sell()
   saved = Fees.save()
-  expect Fees.close("B1", Clock.now()) fails :unknown_card
+  expect Fees.close("bo", Clock.now()) fails :unknown_card
   expect Fees.close(
-    "A1",
+    "ann",
     each(moment("1970-01-01"), moment("9999-12-31") + 24h),
   ) fails :time_out_of_range
-  expect Fees.close("A1", moment("2027-01-15") - 1us) fails :before_sale
+  expect Fees.close("ann", moment("2027-01-15") - 1us) fails :before_sale
   expect Fees.save() == saved
 
   close("2027-01-15")
@@ -236,15 +236,15 @@ test "a closing is refused for an unknown card, an impossible time or one before
 }
 
 test "a card that was saved with an empty sale date can be closed as of its real one" {
-  saved = `{"cards":{"A1":{"id":"A1","terms":{"monthly_fee":2.50,"dormant_months":12},`
+  saved = `{"cards":{"ann":{"id":"ann","terms":{"monthly_fee":2.50,"dormant_months":12},`
     + `"sold_at":"1970-01-01T00:00:00.000Z","activities":[],"outcomes":[]}}}`
-  Ledger.balances["A1"] = 25.00
+  Ledger.balances["ann"] = 25.00
   Clock.set("2027-02-01")
 
   with Fees = Schedule.restore(saved) {
-    expect run_daily_until("2027-03-01") == 0 and Ledger.balances["A1"] == 20.00
+    expect run_daily_until("2027-03-01") == 0 and Ledger.balances["ann"] == 20.00
     close("2027-01-15")
-    expect run_daily_until("2027-05-01") == 0 and Ledger.balances["A1"] == 25.00
+    expect run_daily_until("2027-05-01") == 0 and Ledger.balances["ann"] == 25.00
   }
 }
 

@@ -1,35 +1,12 @@
 import json
 import sim
 import tasks
+import ./issuer { movements, run_months, run_on, sell, standard }
 
 with dormancy
 
-const standard = Terms { monthly_fee: 2.50 }
-
-// Sells a card at the clock's time, which starts at 2027-01-15. Its first fee is then for 2028-02.
-fn sell(card_id: Str, balance: Money = 25.00, printed: Terms = standard) {
-  Fees.issue(card_id, printed, Clock.now())
-  Ledger.balances[card_id] = balance
-}
-
-fn run_on(date: Str) -> List<FailedTry> {
-  Clock.set(date)
-  run_due()
-}
-
-// Runs the fees at the start of each month in a range, with no failures.
-fn run_months(first: Str, last: Str) {
-  for each_month in month(first).through(month(last)) {
-    expect run_on("{each_month.first_day()}").is_empty()
-  }
-}
-
-fn movements() -> List<Text> {
-  Ledger.movements.map(moved => "{moved.month} {moved.amount}")
-}
-
 test "a dormant card is charged once a month after its year" {
-  sell("ann")
+  sell()
   expect run_on("2028-01-31T23:59:59Z").is_empty() and Ledger.post never called
 
   run_months("2028-02", "2028-03")
@@ -39,7 +16,7 @@ test "a dormant card is charged once a month after its year" {
 }
 
 test "any activity puts the fees off for another whole year" {
-  sell("ann")
+  sell()
   run_months("2028-02", "2028-02")
   Fees.report("ann", each(ActivityKind.all), moment("2028-02-29T23:59:59Z"))
   run_months("2028-03", "2029-03")
@@ -54,7 +31,7 @@ test "fees stop when the balance no longer covers one" {
 }
 
 test "a new rate applies only to new cards" {
-  sell("ann")
+  sell()
   dearer = Terms { monthly_fee: 4.00 }
   sell("bo", 25.00, dearer)
   expect Fees.issue("ann", dearer, Clock.now()) fails :already_issued
@@ -64,7 +41,7 @@ test "a new rate applies only to new cards" {
 }
 
 test "a sale can be repeated, but not backdated" {
-  sell("ann")
+  sell()
   Fees.report("ann", :purchase, moment("2027-06-01"))
   expect Fees.issue("ann", standard, Clock.now()) succeeds
   expect Fees.issue("ann", standard, moment("2020-01-01")) fails :already_issued
@@ -74,7 +51,7 @@ test "a sale can be repeated, but not backdated" {
 }
 
 test "an unknown card or an impossible time is refused" {
-  sell("ann")
+  sell()
   impossible =
     each(moment("0000-01-01") - 1us, moment("2000-01-01") - 1us, moment("9999-12-31") + 24h)
   expect Fees.issue("bo", standard, impossible) fails :time_out_of_range
@@ -86,7 +63,7 @@ test "an unknown card or an impossible time is refused" {
 }
 
 test "a sale or a report with an empty date is refused" {
-  sell("ann")
+  sell()
   saved = Fees.save()
   empty = moment(each("0001-01-01", "1970-01-01", "1999-12-31T23:59:59Z"))
   expect Fees.issue("bo", standard, empty) fails :time_out_of_range
@@ -117,7 +94,7 @@ test "the fake ledger refuses a card that has no balance" {
 }
 
 test "a fee that fails is retried, and charged once" {
-  sell("ann")
+  sell()
   Ledger.fail_next(each(Fault.all))
   expect run_on("2028-02-01") == [
     FailedTry {
@@ -134,7 +111,7 @@ test "a fee that fails is retried, and charged once" {
 }
 
 test "a fee isn't charged if the card is used before the retry" {
-  sell("ann")
+  sell()
   Ledger.fail_next(each(:refused, :held_up))
   expect run_on("2028-02-01").size == 1
 
@@ -145,7 +122,7 @@ test "a fee isn't charged if the card is used before the retry" {
 }
 
 test "a late report has every fee that it should have stopped refunded" {
-  sell("ann")
+  sell()
   run_months("2028-02", "2028-04")
   Fees.report("ann", :purchase, moment("2027-03-31"))
   Ledger.fail_next(each(Fault.all))
@@ -157,7 +134,7 @@ test "a late report has every fee that it should have stopped refunded" {
 }
 
 test "months that were missed aren't charged later" {
-  sell("ann")
+  sell()
   Ledger.is_down = true
   expect run_on("2028-02-01").size == 1
 
@@ -168,14 +145,14 @@ test "months that were missed aren't charged later" {
 }
 
 test "a clock that goes back charges nothing again" {
-  sell("ann")
+  sell()
   run_months("2028-02", "2028-03")
   run_months("2028-02", "2028-03")
   expect movements() == ["2028-02 -2.50", "2028-03 -2.50"]
 }
 
 test "one card's failure doesn't hold up the others" {
-  sell("ann")
+  sell()
   sell("bo")
   (answer, problem): (Ledger.post, Problem) = each(
     (:timed_out, :timed_out),
@@ -203,7 +180,7 @@ SlowLedger is Ledger {
 }
 
 test "the ledger has 30 seconds to answer" {
-  sell("ann")
+  sell()
   with Ledger = SlowLedger { delay: 30.1s } {
     expect run_on("2028-02-01").map(failure => failure.problem) == [:timed_out]
   }
@@ -212,7 +189,7 @@ test "the ledger has 30 seconds to answer" {
 }
 
 test "a refund that the ledger didn't make is reported, and stays owed" {
-  sell("ann")
+  sell()
   run_months("2028-02", "2028-02")
   purchase = Activity { kind: :purchase, at: moment("2028-01-31") }
   Fees.report("ann", purchase.kind, purchase.at)
@@ -252,7 +229,7 @@ test "an answer to a request that was never made changes nothing" {
 }
 
 test "a canceled run stops, and leaves the rest due" {
-  sell("ann")
+  sell()
   sell("bo")
   Ledger.post.answer_next(:canceled)
   expect run_on("2028-02-01").map(failure => failure.problem) == [:canceled]
@@ -291,7 +268,7 @@ test "overlapping runs, reports and lost messages leave each card with the right
 }
 
 test "a closing in the middle of overlapping runs leaves the fee unpaid, and ends the requests" {
-  sell("ann")
+  sell()
   Clock.set("2028-02-01")
 
   simulate(() => {
@@ -313,7 +290,7 @@ test "a closing in the middle of overlapping runs leaves the fee unpaid, and end
 }
 
 test "a withdrawal in the middle of overlapping runs leaves the fee as it was first sent" {
-  sell("ann")
+  sell()
   mistake = Activity { kind: :purchase, at: moment("2028-01-31") }
   report("ann", mistake)
   Clock.set("2028-02-01")
@@ -340,7 +317,7 @@ test "a withdrawal in the middle of overlapping runs leaves the fee as it was fi
 }
 
 test "a replacement in the middle of overlapping runs charges and refunds the fee once" {
-  sell("ann")
+  sell()
   Clock.set("2028-02-01")
   was_used = each(false, true)
 
@@ -384,7 +361,7 @@ fn report(card_id: Str, activity: Activity) {
 }
 
 test "a charge and its refund may be answered in either order" {
-  sell("ann")
+  sell()
   Clock.set("2028-02-01")
   purchase = Activity { kind: :purchase, at: moment("2028-01-31") }
 
@@ -398,7 +375,7 @@ test "a charge and its refund may be answered in either order" {
 }
 
 test "activity pushes the next charge back" {
-  sell("ann")
+  sell()
   expect Fees.next_charge("ann", Clock.now()) == month("2028-02")
   Fees.report("ann", :reload, moment("2027-06-30"))
   expect Fees.next_charge("ann", Clock.now()) == month("2028-07")
@@ -458,7 +435,7 @@ test "any schedule is restored as it was saved" (cards: Map<Text, Terms>, at: Mo
 }
 
 test "a schedule from an old copy learns of later fees, and repeats or refunds none" {
-  sell("ann")
+  sell()
   saved = Fees.save()
   run_months("2028-02", "2028-04")
 
@@ -471,7 +448,7 @@ test "a schedule from an old copy learns of later fees, and repeats or refunds n
 }
 
 test "a copy that's cut off or contradicts itself is refused" {
-  sell("ann")
+  sell()
   run_months("2028-02", "2028-02")
   saved = Fees.save()
   damaged: Text = each(
@@ -511,7 +488,7 @@ fn reordered(saved: Str) -> Text {
 }
 
 test "a reordered copy keeps each card's period, and is refused without one" {
-  sell("ann")
+  sell()
   sell("bo", 25.00, Terms { monthly_fee: 2.50, dormant_months: 36 })
   stored = reordered(Fees.save())
 
@@ -641,7 +618,7 @@ test "a restore makes up nothing that its copy lacks, and drops nothing that it 
 }
 
 test "a copy whose numbers or closing don't match its cards is refused" {
-  sell("ann")
+  sell()
   sell("bo")
   Fees.replace("ann", "cy")
   Fees.close("bo", Clock.now())
@@ -661,7 +638,7 @@ test "a copy whose numbers or closing don't match its cards is refused" {
 }
 
 test "a copy whose reports and withdrawals contradict each other is refused" {
-  sell("ann")
+  sell()
   for at in ["2027-06-05", "2027-06-20", "2072-06-10"] { Fees.report("ann", :reload, moment(at)) }
   run_months("2028-02", "2028-02")
   Fees.withdraw("ann", :reload, moment("2072-06-10"), Clock.now())

@@ -1,18 +1,7 @@
 import ./dormancy { Fees, Ledger, Schedule, moment, month, run_due }
+import ./issuer { run_on, sell, why }
 
 with dormancy
-
-fn sell(balance: terms.Money = 25.00) {
-  Fees.issue("ann", Terms { monthly_fee: 2.50 }, moment("2027-01-15"))
-  Ledger.balances["ann"] = balance
-}
-
-fn run_on(date: Str) {
-  Clock.set(date)
-  _ = run_due()
-}
-
-fn why(fee_month: Str) -> Text { "{Fees.explain("ann", month(fee_month), Clock.now())}" }
 
 test "a month in the first year has no fee" {
   sell()
@@ -35,10 +24,10 @@ test "a fee that isn't due says what is expected" {
 
 test "a charge names the card's last use before it" {
   sell()
-  run_on("2028-02-01")
+  expect run_on("2028-02-01").is_empty()
   Fees.report("ann", :purchase, moment("2028-02-10"))
   Fees.confirm_time(moment("2029-03-01"))
-  run_on("2029-03-01")
+  expect run_on("2029-03-01").is_empty()
 
   expect why("2028-02")
     == "The 2.50 fee for 2028-02 was charged. The 12-month dormant period had passed with no "
@@ -50,13 +39,13 @@ test "a charge names the card's last use before it" {
 }
 
 test "a missed month and a low balance are explained" {
-  sell(1.00)
+  sell(balance: 1.00)
   Clock.set("2028-03-01")
   expect why("2028-02").ends_with(
     "Unless a charge was already sent, it will not be collected, because 2028-02 has ended."
   )
 
-  run_on("2028-03-01")
+  expect run_on("2028-03-01").is_empty()
   expect why("2028-02")
     .ends_with("not charged, because it was not collected before the month ended.")
   expect why("2028-03").ends_with("not charged, because the balance of 1.00 did not cover it.")
@@ -65,7 +54,7 @@ test "a missed month and a low balance are explained" {
 test "a fee whose reply was lost is unconfirmed until the ledger says what happened" {
   sell()
   Ledger.fail_next(:lost_reply)
-  run_on("2028-02-01")
+  expect run_on("2028-02-01").size == 1
   Fees.report("ann", :balance_check, moment("2028-02-02"))
   expect why("2028-02")
     == "The 2.50 fee for 2028-02 came due, but the ledger has not confirmed whether it was "
@@ -73,14 +62,14 @@ test "a fee whose reply was lost is unconfirmed until the ledger says what happe
       + "check on 2028-02-02. The last try failed, and will be repeated (2028-02 fee, tried at "
       + "2028-02-01T00:00:00.000Z: the ledger reported an error)."
 
-  run_on("2028-02-03")
+  expect run_on("2028-02-03").is_empty()
   expect why("2028-02").starts_with("The 2.50 fee for 2028-02 was charged.")
 }
 
 test "a fee that has been sent is unconfirmed, even by a slow clock" {
   sell()
   Ledger.fail_next(:lost_reply)
-  run_on("2028-02-01T00:00:01Z")
+  expect run_on("2028-02-01T00:00:01Z").size == 1
   expect Ledger.balances["ann"] == 22.50
 
   expect_february_sent(Schedule.restore(Fees.save()))
@@ -117,7 +106,7 @@ fn ask_about_february() {
 
 test "a fee is unconfirmed from the moment that it's sent" {
   sell()
-  with Ledger = AskedMeanwhile {} { run_on("2028-02-01T00:00:01Z") }
+  with Ledger = AskedMeanwhile {} { expect run_on("2028-02-01T00:00:01Z").is_empty() }
   expect Ledger.balances["ann"] == 22.50
   expect Fees.explain("ann", month("2028-02"), moment("2028-01-31")).status
     == :settled(:charged(2.50))
@@ -134,7 +123,7 @@ test "an older copy knows that a fee was sent from its failed try, even after a 
     expect_february_sent(Schedule.restore(saved))
 
     Fees.report("ann", :purchase, moment("2027-01-10"))
-    run_on("2028-02-02")
+    expect run_on("2028-02-02").size == 1
     expect Ledger.post.calls.map(call => call.args.request.month) == [month("2028-01")]
     expect_february_sent(Schedule.restore(Fees.save()))
   }
@@ -143,7 +132,7 @@ test "an older copy knows that a fee was sent from its failed try, even after a 
 test "a charge that's still on its way isn't ruled out" {
   sell()
   Ledger.fail_next(:held_up)
-  run_on("2028-02-01")
+  expect run_on("2028-02-01").size == 1
   Fees.report("ann", :purchase, moment("2028-02-02"))
 
   (today, reason): (Str, Str) =
@@ -152,7 +141,7 @@ test "a charge that's still on its way isn't ruled out" {
   told = why("2028-02")
 
   Ledger.deliver_held()
-  run_on(today)
+  expect run_on(today).is_empty()
   expect Ledger.balances["ann"] == 22.50
   expect told.contains(
     "Unless a charge was already sent, it will not be collected, because {reason}."
@@ -162,25 +151,24 @@ test "a charge that's still on its way isn't ruled out" {
 test "a fee that activity overtook is explained" {
   sell()
   Fees.report("ann", :balance_check, moment("2028-02-01T00:00:05Z"))
-  run_on("2028-02-01T00:01:00Z")
+  expect run_on("2028-02-01T00:01:00Z").is_empty()
   expect why("2028-02")
     .ends_with("not charged, because of a balance check on 2028-02-01, before it was collected.")
 }
 
 test "a refund is explained before and after it's made" {
   sell()
-  run_on("2028-02-01")
+  expect run_on("2028-02-01").is_empty()
   Fees.report("ann", :purchase, moment("2028-01-31"))
   expect why("2028-02")
     .ends_with("is being refunded because of a purchase on 2028-01-31, which was reported late.")
 
-  run_on("2028-02-02")
+  expect run_on("2028-02-02").is_empty()
   expect why("2028-02").ends_with("charged and then refunded, because of a purchase on 2028-01-31.")
 }
 
 test "each answer gives the card's own fee and period" {
-  Fees.issue("ann", Terms { monthly_fee: 13.05, dormant_months: 24 }, moment("2027-01-15"))
-  Ledger.balances["ann"] = 20.00
+  sell("ann", 20.00, Terms { monthly_fee: 13.05, dormant_months: 24 })
   expect why("2029-01")
     == "There is no fee for 2029-01. The 24-month dormant period had not passed since the card's "
       + "sale on 2027-01-15."
@@ -189,8 +177,8 @@ test "each answer gives the card's own fee and period" {
   Clock.set("2029-02-01")
   expect why("2029-02").starts_with("The 13.05 fee for 2029-02 came due,")
 
-  run_on("2029-02-01")
-  run_on("2029-03-01")
+  expect run_on("2029-02-01").is_empty()
+  expect run_on("2029-03-01").is_empty()
   expect why("2029-02")
     == "The 13.05 fee for 2029-02 was charged. The 24-month dormant period had passed with no "
       + "activity since the card's sale on 2027-01-15."
@@ -199,13 +187,13 @@ test "each answer gives the card's own fee and period" {
 
   Fees.report("ann", :reload, moment("2027-02-01"))
   Ledger.fail_next(:refused)
-  run_on("2029-03-02")
+  expect run_on("2029-03-02").size == 1
   expect why("2029-02")
     == "The 13.05 fee for 2029-02 was charged, and is being refunded because of a reload on "
       + "2027-02-01, which was reported late. The last try failed, and will be repeated (2029-02 "
       + "fee, tried at 2029-03-02T00:00:00.000Z: the ledger reported an error)."
 
-  run_on("2029-03-03")
+  expect run_on("2029-03-03").is_empty()
   expect why("2029-02")
     == "The 13.05 fee for 2029-02 was charged and then refunded, because of a reload on 2027-02-01."
 }
@@ -226,15 +214,15 @@ test "any fee and period are quoted as they were printed" (printed: Terms) {
 test "a charge is dated from the sale, if the card's only use came before that" {
   sell()
   Fees.report("ann", :balance_check, moment("2027-01-14"))
-  run_on("2028-02-01")
+  expect run_on("2028-02-01").is_empty()
   expect why("2028-02").ends_with("with no activity since the card's sale on 2027-01-15.")
 }
 
 test "a failure isn't mentioned once its month is settled" {
   sell()
   Ledger.fail_next(:refused)
-  run_on("2028-02-01")
-  run_on("2028-02-02")
+  expect run_on("2028-02-01").size == 1
+  expect run_on("2028-02-02").is_empty()
 
   Clock.set("2028-03-01")
   expect why("2028-03")

@@ -1,13 +1,31 @@
-// Helpers for tests in which Ann's card A1 is closed or replaced, or has a report withdrawn.
+// What an issuer does, for all of the tests to share. Unless a test says otherwise, the card is
+// Ann's, whose id is "ann".
 
 import time
-import ./dormancy { Fees, Ledger, Terms, moment, month, run_due }
+import ./dormancy { FailedTry, Fees, Ledger, Money, Terms, moment, month, run_due }
 
 with dormancy
 
-pub fn sell(card_id: Str = "A1") {
-  Fees.issue(card_id, Terms { monthly_fee: 2.50 }, moment("2027-01-15"))
-  Ledger.balances[card_id] = 25.00
+pub const standard = Terms { monthly_fee: 2.50 }
+
+// Sells a card on 2027-01-15, where the clock starts. On the standard terms, its first fee is for
+// 2028-02.
+pub fn sell(card_id: Str = "ann", balance: Money = 25.00, printed: Terms = standard) {
+  Fees.issue(card_id, printed, moment("2027-01-15"))
+  Ledger.balances[card_id] = balance
+}
+
+// Runs the fees once, at this date or time. Returns the tries that failed.
+pub fn run_on(date: Str) -> List<FailedTry> {
+  Clock.set(date)
+  run_due()
+}
+
+// Runs the fees at the start of each month in a range, with no failures.
+pub fn run_months(first: Str, last: Str) {
+  for each_month in month(first).through(month(last)) {
+    expect run_on("{each_month.first_day()}").is_empty()
+  }
 }
 
 // Runs the fees at 00:05 each day, up to and including this one. Returns how many tries failed.
@@ -22,6 +40,22 @@ pub fn run_daily_until(date: Str) -> Int {
   }
 }
 
-pub fn why(fee_month: Str, card_id: Str = "A1") -> Text {
+// Runs the fees each day until then, with no failures.
+pub fn balance_on(date: Str, card_id: Str = "ann") -> Money {
+  expect run_daily_until(date) == 0
+  Ledger.balances[card_id]
+}
+
+// Each charge and refund so far, such as "2028-02 -2.50".
+pub fn movements() -> List<Text> {
+  Ledger.movements.map(moved => "{moved.month} {moved.amount}")
+}
+
+// What support is told now.
+pub fn why(fee_month: Str, card_id: Str = "ann") -> Text {
   "{Fees.explain(card_id, month(fee_month), Clock.now())}"
+}
+
+pub fn next_charge(card_id: Str = "ann") -> Text {
+  if Fees.next_charge(card_id, Clock.now()) is some(next) { "{next}" } else { "none" }
 }

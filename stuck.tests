@@ -2,14 +2,10 @@
 
 import json
 import tasks
-import ./dormancy { Fees, Ledger, Request, Schedule, Terms, moment, run_card, run_due }
+import ./dormancy { Fees, Ledger, Request, Schedule, moment, run_card, run_due }
+import ./issuer { sell }
 
 with dormancy
-
-fn sell(card_id: Str) {
-  Fees.issue(card_id, Terms { monthly_fee: 2.50 }, moment("2027-01-15"))
-  Ledger.balances[card_id] = 25.00
-}
 
 // Never answers in time, except for Ann.
 type StuckLedger {}
@@ -25,7 +21,7 @@ StuckLedger is Ledger {
 test "stuck cards don't keep a later one from its fee" {
   (stuck, runs) = each((8, 3), (20, 5))
   for index in 0..stuck { sell("stuck {index}") }
-  sell("ann")
+  sell()
 
   Clock.set("2028-02-01")
   with Ledger = StuckLedger {} {
@@ -177,7 +173,7 @@ test "a copy from before first place went round keeps its order, and goes on fro
 
 test "stuck cards don't hold up a caller's own tasks either" {
   for index in 0..20 { sell("stuck {index}") }
-  sell("ann")
+  sell()
   for index in 20..40 { sell("stuck {index}") }
 
   Clock.set("2028-02-01")

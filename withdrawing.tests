@@ -1,28 +1,18 @@
 // Withdrawing a report, through the package's public names alone.
 
-import ./dormancy { Fault, Fees, Ledger, Money, Schedule, Terms, moment, month, run_due }
-import ./issuer { run_daily_until, sell, why }
+import ./dormancy { Fault, Fees, Ledger, Money, Schedule, moment, month, run_due }
+import ./issuer { balance_on, next_charge, run_daily_until, sell, standard, why }
 
 with dormancy
 
 const unless = "unless that report is withdrawn"
 
-fn report(at: Str) { Fees.report("A1", :purchase, moment(at)) }
+fn report(at: Str) { Fees.report("ann", :purchase, moment(at)) }
 
-fn withdraw(at: Str) { Fees.withdraw("A1", :purchase, moment(at), Clock.now()) }
+fn withdraw(at: Str) { Fees.withdraw("ann", :purchase, moment(at), Clock.now()) }
 
 fn withdraw_as_of(at: Str, made_at: Str) {
-  Fees.withdraw("A1", :purchase, moment(at), moment(made_at))
-}
-
-fn next_charge(card_id: Str = "A1") -> Text {
-  if Fees.next_charge(card_id, Clock.now()) is some(next) { "{next}" } else { "none" }
-}
-
-// Runs the fees each day until then, with no failures.
-fn balance_on(date: Str, card_id: Str = "A1") -> Money {
-  expect run_daily_until(date) == 0
-  Ledger.balances[card_id]
+  Fees.withdraw("ann", :purchase, moment(at), moment(made_at))
 }
 
 fn report_2072() {
@@ -64,7 +54,7 @@ test "the fees that a report has stopped aren't charged once it's withdrawn" {
 
 test "the card's other reports still count" {
   sell()
-  Fees.report("A1", :balance_check, moment("2027-03-05"))
+  Fees.report("ann", :balance_check, moment("2027-03-05"))
   report("2027-09-20")
   expect balance_on("2027-10-01") == 25.00 and next_charge() == "2028-10"
 
@@ -111,33 +101,33 @@ test "a withdrawal or a report that's repeated or refused changes nothing" {
     expect Fees.save() == saved
   }
 
-  expect Fees.withdraw("A1", :reload, moment("2072-06-10"), Clock.now()) fails :unknown_report
+  expect Fees.withdraw("ann", :reload, moment("2072-06-10"), Clock.now()) fails :unknown_report
   expect withdraw(each("2072-06-10T00:00:01Z", "1970-01-01")) fails :unknown_report
   expect Fees.withdraw(
-    "A1",
+    "ann",
     :purchase,
     moment("9999-12-31") + 24h,
     Clock.now(),
   ) fails :unknown_report
-  expect Fees.withdraw("B1", :purchase, moment("2072-06-10"), Clock.now()) fails :unknown_card
+  expect Fees.withdraw("bo", :purchase, moment("2072-06-10"), Clock.now()) fails :unknown_card
   expect Fees.save() == saved
 }
 
 test "a report is withdrawn under any of the card's numbers, and a closed card stays closed" {
   sell()
   report_2072()
-  Fees.replace("A1", "A2")
-  Ledger.replace("A1", "A2")
+  Fees.replace("ann", "ann 2")
+  Ledger.replace("ann", "ann 2")
   is_closed = each(false, true)
-  if is_closed { Fees.close("A2", moment("2027-06-10")) }
+  if is_closed { Fees.close("ann 2", moment("2027-06-10")) }
 
-  Fees.withdraw(each("A1", "A2"), :purchase, moment("2072-06-10"), Clock.now())
-  Fees.report(each("A1", "A2"), :purchase, moment("2072-06-10"))
-  for number in ["A1", "A2"] {
+  Fees.withdraw(each("ann", "ann 2"), :purchase, moment("2072-06-10"), Clock.now())
+  Fees.report(each("ann", "ann 2"), :purchase, moment("2072-06-10"))
+  for number in ["ann", "ann 2"] {
     expect next_charge(number) == if is_closed { "none" } else { "2028-02" }
   }
 
-  if is_closed { expect balance_on("2028-06-01", "A2") == 25.00 }
+  if is_closed { expect balance_on("2028-06-01", "ann 2") == 25.00 }
 }
 
 test "a withdrawal that's repeated after a restore charges no month that was let off" {
@@ -193,7 +183,7 @@ test "a charge that's on its way is still refunded or canceled" {
   if arrives_first { Ledger.deliver_held() }
   expect run_due().is_empty()
   Ledger.deliver_held()
-  expect Ledger.balances["A1"] == left
+  expect Ledger.balances["ann"] == left
 }
 
 test "a fee that hasn't been sent keeps its waiver just if its month had begun" {
@@ -230,7 +220,7 @@ test "a withdrawal that's made at an impossible time is refused, even as a repea
   saved = Fees.save()
 
   made_at = each(moment("1999-12-31"), moment("2000-01-01") - 1us, moment("9999-12-31") + 24h)
-  expect Fees.withdraw("A1", :purchase, moment("2027-09-20"), made_at) fails :time_out_of_range
+  expect Fees.withdraw("ann", :purchase, moment("2027-09-20"), made_at) fails :time_out_of_range
   expect Fees.save() == saved
 }
 
@@ -283,7 +273,7 @@ test "a refund that hasn't reached the ledger is made from any copy" {
 }
 
 fn repeat_every_call() {
-  Fees.issue("A1", Terms { monthly_fee: 2.50 }, moment("2027-01-15"))
+  Fees.issue("ann", standard, moment("2027-01-15"))
   report("2028-02-20")
   withdraw_as_of("2028-02-20", "2028-04-10T09:00:00Z")
   Fees.confirm_time(Clock.now())
@@ -311,7 +301,7 @@ test "a repeated withdrawal keeps its refunds and earns no more, however often i
 }
 
 test "a withdrawal that was saved without a time counts for the months that it had sent" {
-  saved = `{"cards":{"A1":{"id":"A1","terms":{"monthly_fee":2.50,"dormant_months":12},`
+  saved = `{"cards":{"ann":{"id":"ann","terms":{"monthly_fee":2.50,"dormant_months":12},`
     + `"sold_at":"2027-01-15T00:00:00.000Z","activities":[],"withdrawn":[{"activity":`
     + `{"kind":"purchase","at":"2027-09-20T00:00:00.000Z"},"last_sent":"2028-02"}],`
     + `"outcomes":[{"charged":2.50}],"last_sent":"2028-02"}}}`
@@ -327,7 +317,7 @@ test "a withdrawal that was saved without a time counts for the months that it h
 }
 
 // The previous version saved this after it had also been told of a balance check on 2027-09-05.
-const earlier_copy = `{"cards":{"A1":{"id":"A1","terms":{"monthly_fee":2.50,"dormant_months":12},`
+const earlier_copy = `{"cards":{"ann":{"id":"ann","terms":{"monthly_fee":2.50,"dormant_months":12},`
   + `"sold_at":"2027-01-15T00:00:00.000Z","activities":[`
   + `{"kind":"purchase","at":"2027-09-20T00:00:00.000Z"},`
   + `{"kind":"purchase","at":"2072-06-10T00:00:00.000Z"}],"outcomes":[]}}}`
@@ -340,7 +330,7 @@ test "a report is withdrawn from an earlier version's copy, and the month's othe
 
     for is_report in each([true, false], [false, true]) {
       if is_report {
-        Fees.report("A1", :balance_check, moment("2027-09-05"))
+        Fees.report("ann", :balance_check, moment("2027-09-05"))
       } else {
         withdraw("2027-09-20")
       }
@@ -431,7 +421,7 @@ test "support doesn't warn of a withdrawal that couldn't bring the fee back" {
   sell()
   report("2027-09-20")
   if each(false, true) {
-    Fees.close("A1", moment("2028-12-31"))
+    Fees.close("ann", moment("2028-12-31"))
   } else {
     withdraw_as_of("2027-09-20", "2028-02-01")
   }
