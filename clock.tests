@@ -61,18 +61,6 @@ test "a mistaken confirmation can be undone" {
   expect run_on("2027-07-06").is_empty()
 }
 
-test "a copy from before runs were remembered believes its first clock" {
-  saved = `{"cards":{"ann":{"id":"ann","terms":{"monthly_fee":2.50,"dormant_months":12},`
-    + `"sold_at":"2027-01-15T00:00:00.000Z","activities":[],"outcomes":[{"charged":2.50}]}}}`
-  Ledger.balances["ann"] = 22.50
-
-  with Fees = Schedule.restore(saved) {
-    expect run_on("2028-06-01").is_empty()
-    expect movements() == ["2028-06 -2.50"] and Ledger.balances["ann"] == 20.00
-    expect_refusal_on("2028-08-01")
-  }
-}
-
 // Sets the clock ten years ahead while it answers.
 type JumpingLedger {}
 

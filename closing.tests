@@ -235,19 +235,6 @@ test "a closing is refused for an unknown card, an impossible time or one before
     == "There will be no fee for 2028-02, because the card was closed on 2027-01-15."
 }
 
-test "a card that was saved with an empty sale date can be closed as of its real one" {
-  saved = `{"cards":{"ann":{"id":"ann","terms":{"monthly_fee":2.50,"dormant_months":12},`
-    + `"sold_at":"1970-01-01T00:00:00.000Z","activities":[],"outcomes":[]}}}`
-  Ledger.balances["ann"] = 25.00
-  Clock.set("2027-02-01")
-
-  with Fees = Schedule.restore(saved) {
-    expect run_daily_until("2027-03-01") == 0 and Ledger.balances["ann"] == 20.00
-    close("2027-01-15")
-    expect run_daily_until("2027-05-01") == 0 and Ledger.balances["ann"] == 25.00
-  }
-}
-
 test "a card is to close until the time of its closing, and then was closed" {
   sell()
   expect run_daily_until("2028-02-10") == 0

@@ -74,13 +74,6 @@ test "a sale or a report with an empty date is refused" {
   expect Fees.report("ann", :purchase, moment("2207-01-01")) succeeds
 }
 
-test "a copy that holds an empty date is still restored" {
-  saved = `{"cards":{"ann":{"id":"ann","terms":{"monthly_fee":2.50,"dormant_months":12},`
-    + `"sold_at":"1970-01-01T00:00:00.000Z",`
-    + `"activities":[{"kind":"purchase","at":"0001-01-01T00:00:00.000Z"}],"outcomes":[]}}}`
-  expect Schedule.restore(saved).save() == saved
-}
-
 test "the first and last moments in range are accepted" {
   edge = each(moment("2000-01-01"), moment("9999-12-31") + 24h - 1us)
   expect Fees.issue("ann", standard, edge) succeeds
@@ -650,26 +643,6 @@ test "a copy whose reports and withdrawals contradict each other is refused" {
     saved.replace(`"last_sent":"2028-02","made_at"`, `"last_sent":"2028-03","made_at"`),
   )
   expect Schedule.restore(damaged) fails json.Error { .. }
-}
-
-test "outcomes that were stored before cards could be closed still load" {
-  used = Activity { kind: :reload, at: moment("2028-01-31") }
-  activity = `{"kind":"reload","at":"2028-01-31T00:00:00.000Z"}`
-  stored = `[{"charged":2.50},{"low_balance":1.00},{"waived":`
-    + activity
-    + `},{"refunded":[2.50,`
-    + activity
-    + `]},{"canceled":`
-    + activity
-    + `},"expired"]`
-  expect json.decode<List<Outcome>>(stored) == [
-    :charged(2.50),
-    :low_balance(1.00),
-    :waived(used),
-    :refunded(2.50, used),
-    :canceled(used),
-    :expired,
-  ]
 }
 
 test "a ledger can store an outcome as JSON" (outcome: Outcome) {

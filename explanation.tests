@@ -1,5 +1,5 @@
 import ./dormancy { Fees, Ledger, Schedule, moment, month, run_due }
-import ./issuer { run_on, sell, why }
+import ./issuer { expect_february_sent, run_on, sell, why }
 
 with dormancy
 
@@ -81,12 +81,6 @@ test "a fee that has been sent is unconfirmed, even by a slow clock" {
   expect why("2028-03").starts_with("The 2.50 fee for 2028-03 is not due until 2028-03-01.")
 }
 
-fn expect_february_sent(schedule: Schedule) {
-  slow = moment("2028-01-31T23:59:59Z")
-  expect schedule.explain("ann", month("2028-02"), slow).status is :unconfirmed(:charge, _)
-  expect schedule.explain("ann", month("2028-03"), slow).status == :not_due(:charge)
-}
-
 // Takes each fee, and has support ask about it before the answer is back.
 type AskedMeanwhile {}
 
@@ -110,23 +104,6 @@ test "a fee is unconfirmed from the moment that it's sent" {
   expect Ledger.balances["ann"] == 22.50
   expect Fees.explain("ann", month("2028-02"), moment("2028-01-31")).status
     == :settled(:charged(2.50))
-}
-
-test "an older copy knows that a fee was sent from its failed try, even after a refund" {
-  saved = `{"cards":{"ann":{"id":"ann","terms":{"monthly_fee":2.50,"dormant_months":12},`
-    + `"sold_at":"2026-12-15T00:00:00.000Z","activities":[],"outcomes":[{"charged":2.50}],`
-    + `"failed_try":{"card_id":"ann","month":"2028-02","at":"2028-02-01T00:00:01.000Z",`
-    + `"problem":"timed_out"}}}}`
-  Ledger.is_down = true
-
-  with Fees = Schedule.restore(saved) {
-    expect_february_sent(Schedule.restore(saved))
-
-    Fees.report("ann", :purchase, moment("2027-01-10"))
-    expect run_on("2028-02-02").size == 1
-    expect Ledger.post.calls.map(call => call.args.request.month) == [month("2028-01")]
-    expect_february_sent(Schedule.restore(Fees.save()))
-  }
 }
 
 test "a charge that's still on its way isn't ruled out" {

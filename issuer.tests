@@ -2,17 +2,30 @@
 // Ann's, whose id is "ann".
 
 import time
-import ./dormancy { FailedTry, Fees, Ledger, Money, Terms, moment, month, run_due }
+import ./dormancy {
+  FailedTry, Fees, Ledger, Money, Schedule, Terms, moment, month, run_card, run_due,
+}
 
 with dormancy
 
 pub const standard = Terms { monthly_fee: 2.50 }
+
+pub const unless = "unless that report is withdrawn"
 
 // Sells a card on 2027-01-15, where the clock starts. On the standard terms, its first fee is for
 // 2028-02.
 pub fn sell(card_id: Str = "ann", balance: Money = 25.00, printed: Terms = standard) {
   Fees.issue(card_id, printed, moment("2027-01-15"))
   Ledger.balances[card_id] = balance
+}
+
+// These three report a purchase of Ann's, or withdraw it.
+pub fn report(at: Str) { Fees.report("ann", :purchase, moment(at)) }
+
+pub fn withdraw(at: Str) { Fees.withdraw("ann", :purchase, moment(at), Clock.now()) }
+
+pub fn withdraw_as_of(at: Str, made_at: Str) {
+  Fees.withdraw("ann", :purchase, moment(at), moment(made_at))
 }
 
 // Runs the fees once, at this date or time. Returns the tries that failed.
@@ -46,6 +59,12 @@ pub fn balance_on(date: Str, card_id: Str = "ann") -> Money {
   Ledger.balances[card_id]
 }
 
+// Runs one card by itself, and has its request fail.
+pub fn fail_card(card_id: Str) {
+  Ledger.fail_next(:refused)
+  expect run_card(card_id) is not none
+}
+
 // Each charge and refund so far, such as "2028-02 -2.50".
 pub fn movements() -> List<Text> {
   Ledger.movements.map(moved => "{moved.month} {moved.amount}")
@@ -58,4 +77,11 @@ pub fn why(fee_month: Str, card_id: Str = "ann") -> Text {
 
 pub fn next_charge(card_id: Str = "ann") -> Text {
   if Fees.next_charge(card_id, Clock.now()) is some(next) { "{next}" } else { "none" }
+}
+
+// Support's clock may still say January, but February's fee has gone to the ledger.
+pub fn expect_february_sent(schedule: Schedule) {
+  slow = moment("2028-01-31T23:59:59Z")
+  expect schedule.explain("ann", month("2028-02"), slow).status is :unconfirmed(:charge, _)
+  expect schedule.explain("ann", month("2028-03"), slow).status == :not_due(:charge)
 }

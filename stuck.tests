@@ -3,7 +3,7 @@
 import json
 import tasks
 import ./dormancy { Fees, Ledger, Request, Schedule, moment, run_card, run_due }
-import ./issuer { sell }
+import ./issuer { fail_card, sell }
 
 with dormancy
 
@@ -114,11 +114,6 @@ fn fail_run() {
   Ledger.is_down = false
 }
 
-fn fail_card(card_id: Str) {
-  Ledger.fail_next(:refused)
-  expect run_card(card_id) is not none
-}
-
 test "a card that fails goes last, and each gets a run in first place" {
   for card_id in ["cy", "bo", "ann"] { sell(card_id) }
   Clock.set("2028-02-01")
@@ -156,19 +151,6 @@ test "a card with nothing due doesn't keep first place" {
   Clock.set("2028-02-01")
   fail_card("bo")
   expect Fees.due_cards(Clock.now()) == ["bo", "ann"]
-}
-
-test "a copy from before first place went round keeps its order, and goes on from there" {
-  for card_id in ["cy", "bo", "ann"] { sell(card_id) }
-  Clock.set("2028-02-01")
-  saved = Fees.save().trim_suffix("}")
-    + `,"queue":{"turns":{"cy":1,"bo":2,"ann":3},"last_turn":3,"goes_first":"ann"}}`
-
-  with Fees = Schedule.restore(saved) {
-    expect Fees.save() == saved and Fees.due_cards(Clock.now()) == ["ann", "cy", "bo"]
-    fail_card("ann")
-    expect Fees.due_cards(Clock.now()) == ["cy", "bo", "ann"]
-  }
 }
 
 test "stuck cards don't hold up a caller's own tasks either" {

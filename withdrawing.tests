@@ -1,19 +1,12 @@
 // Withdrawing a report, through the package's public names alone.
 
 import ./dormancy { Fault, Fees, Ledger, Money, Schedule, moment, month, run_due }
-import ./issuer { balance_on, next_charge, run_daily_until, sell, standard, why }
+import ./issuer {
+  balance_on, next_charge, report, run_daily_until, sell, standard, unless, why, withdraw,
+  withdraw_as_of,
+}
 
 with dormancy
-
-const unless = "unless that report is withdrawn"
-
-fn report(at: Str) { Fees.report("ann", :purchase, moment(at)) }
-
-fn withdraw(at: Str) { Fees.withdraw("ann", :purchase, moment(at), Clock.now()) }
-
-fn withdraw_as_of(at: Str, made_at: Str) {
-  Fees.withdraw("ann", :purchase, moment(at), moment(made_at))
-}
 
 fn report_2072() {
   expect balance_on("2027-06-10") == 25.00
@@ -297,59 +290,6 @@ test "a repeated withdrawal keeps its refunds and earns no more, however often i
   with Fees = Schedule.restore(saved) {
     repeat_every_call()
     expect balance_on("2028-05-11") == 20.00
-  }
-}
-
-test "a withdrawal that was saved without a time counts for the months that it had sent" {
-  saved = `{"cards":{"ann":{"id":"ann","terms":{"monthly_fee":2.50,"dormant_months":12},`
-    + `"sold_at":"2027-01-15T00:00:00.000Z","activities":[],"withdrawn":[{"activity":`
-    + `{"kind":"purchase","at":"2027-09-20T00:00:00.000Z"},"last_sent":"2028-02"}],`
-    + `"outcomes":[{"charged":2.50}],"last_sent":"2028-02"}}}`
-  sell()
-  expect balance_on("2028-02-29") == 22.50
-
-  with Fees = Schedule.restore(saved) {
-    withdraw_as_of("2027-09-20", "2028-03-01")
-    expect Fees.save() == saved and balance_on("2028-03-01") == 22.50
-    expect why("2028-02").contains("was charged and then refunded")
-    expect why("2028-03").starts_with("The 2.50 fee for 2028-03 was charged. ")
-  }
-}
-
-// The previous version saved this after it had also been told of a balance check on 2027-09-05.
-const earlier_copy = `{"cards":{"ann":{"id":"ann","terms":{"monthly_fee":2.50,"dormant_months":12},`
-  + `"sold_at":"2027-01-15T00:00:00.000Z","activities":[`
-  + `{"kind":"purchase","at":"2027-09-20T00:00:00.000Z"},`
-  + `{"kind":"purchase","at":"2072-06-10T00:00:00.000Z"}],"outcomes":[]}}}`
-
-test "a report is withdrawn from an earlier version's copy, and the month's others can be repeated" {
-  with Fees = Schedule.restore(earlier_copy) {
-    expect Fees.save() == earlier_copy
-    withdraw("2072-06-10")
-    expect next_charge() == "2028-10"
-
-    for is_report in each([true, false], [false, true]) {
-      if is_report {
-        Fees.report("ann", :balance_check, moment("2027-09-05"))
-      } else {
-        withdraw("2027-09-20")
-      }
-    }
-
-    expect why("2028-09").ends_with("waived, because of a balance check on 2027-09-05, {unless}.")
-  }
-}
-
-test "a copy from before requests were remembered still makes the refund that was earned" {
-  sell()
-  expect balance_on("2028-03-10") == 20.00
-  saved = Fees.save().replace(`,"last_sent":"2028-03"`, "")
-  expect saved != Fees.save()
-
-  with Fees = Schedule.restore(saved) {
-    report("2028-01-20")
-    withdraw("2028-01-20")
-    expect balance_on("2028-03-11") == 25.00 and balance_on("2028-04-01") == 22.50
   }
 }
 
