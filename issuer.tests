@@ -1,9 +1,10 @@
 // What an issuer does, for all of the tests to share. Unless a test says otherwise, the card is
 // Ann's, whose id is "ann".
 
+import tasks
 import time
 import ./dormancy {
-  FailedTry, Fees, Ledger, Money, Schedule, Terms, moment, month, run_card, run_due,
+  FailedTry, Fees, Ledger, Money, Request, Schedule, Terms, moment, month, run_card, run_due,
 }
 
 with dormancy
@@ -84,4 +85,34 @@ pub fn expect_february_sent(schedule: Schedule) {
   slow = moment("2028-01-31T23:59:59Z")
   expect schedule.explain("ann", month("2028-02"), slow).status is :unconfirmed(:charge, _)
   expect schedule.explain("ann", month("2028-03"), slow).status == :not_due(:charge)
+}
+
+// Takes its time over each card. Then it fails if the card is stuck, and otherwise passes the
+// request on to the fake ledger.
+pub data SlowLedger {
+  waits: Map<Text, Duration> = Map(),
+  stuck: Set<Text> = Set(),
+  hides_cancel: Bool = false,  // A request that's canceled is reported as an ordinary failure.
+}
+
+pub fn SlowLedger.sell_healthy(edit self, card_id: Str, wait: Duration) {
+  sell(card_id)
+  @waits[card_id] = wait
+}
+
+// The usual wait is longer than any request is given.
+pub fn SlowLedger.sell_stuck(edit self, card_id: Str, wait: Duration = 1h) {
+  @sell_healthy(card_id, wait)
+  @stuck.add(card_id)
+}
+
+pub SlowLedger is Ledger {
+  fn post(self, request: Request) -> Ledger.post {
+    _ = tasks.sleep(@waits[request.card_id])
+    if tasks.is_canceled() {
+      return if @hides_cancel { :failed("stopped") } else { :canceled }
+    }
+
+    if @stuck.has(request.card_id) { :failed("stuck") } else { Ledger.post(request) }
+  }
 }

@@ -1,11 +1,10 @@
 // Tries that fail, because the ledger doesn't answer or gives an answer that can't be right.
 
-import sim
 import ./dormancy {
   Activity, FailedTry, Fault, Fees, Ledger, Outcome, Problem, Request, Schedule, moment, month,
   run_due,
 }
-import ./issuer { movements, run_months, run_on, sell, standard }
+import ./issuer { SlowLedger, movements, run_months, run_on, sell, standard }
 
 with dormancy
 
@@ -62,22 +61,13 @@ test "one card's failure doesn't hold up the others" {
     and last.problem == problem
 }
 
-type SlowLedger { delay: Duration }
-
-SlowLedger is Ledger {
-  fn post(self, request: Request) -> Ledger.post {
-    Sim.delay(@delay.ms())
-    :posted(request.apply(25.00, none).outcome)
-  }
-}
-
 test "the ledger has 30 seconds to answer" {
   sell()
-  with Ledger = SlowLedger { delay: 30.1s } {
+  with Ledger = SlowLedger { waits: Map.of_pairs([("ann", 30.1s)]) } {
     expect run_on("2028-02-01").map(failure => failure.problem) == [:timed_out]
   }
 
-  with Ledger = SlowLedger { delay: 29.9s } { expect run_due().is_empty() }
+  with Ledger = SlowLedger { waits: Map.of_pairs([("ann", 29.9s)]) } { expect run_due().is_empty() }
 }
 
 test "a refund that the ledger didn't make is reported, and stays owed" {

@@ -2,29 +2,19 @@
 
 import json
 import tasks
-import ./dormancy { Fees, Ledger, Request, Schedule, moment, run_card, run_due }
-import ./issuer { fail_card, sell }
+import ./dormancy { Fees, Ledger, Schedule, moment, run_card, run_due }
+import ./issuer { SlowLedger, fail_card, sell }
 
 with dormancy
 
-// Never answers in time, except for Ann.
-type StuckLedger {}
-
-StuckLedger is Ledger {
-  fn post(self, request: Request) -> Ledger.post {
-    if request.card_id == "ann" { return Ledger.post(request) }
-    _ = tasks.sleep(1h)
-    :failed("too late")
-  }
-}
-
 test "stuck cards don't keep a later one from its fee" {
   (stuck, runs) = each((8, 3), (20, 5))
-  for index in 0..stuck { sell("stuck {index}") }
-  sell()
+  var ledger = SlowLedger { hides_cancel: true }
+  for index in 0..stuck { ledger.sell_stuck("stuck {index}") }
+  ledger.sell_healthy("ann", 0s)
 
   Clock.set("2028-02-01")
-  with Ledger = StuckLedger {} {
+  with Ledger = ledger {
     for _ in 0..runs {
       _ = tasks.within(4m, () => run_due())
       Clock.advance(5m)
@@ -40,21 +30,6 @@ table Wait | time: Duration {
   short    | 10s
   long     | 20s
   endless  | 60s
-}
-
-// Takes its time over each card, and then fails for all but Ann's and the healthy ones.
-type SlowLedger { waits: Map<Text, Duration>, reports_cancel: Bool }
-
-SlowLedger is Ledger {
-  fn post(self, request: Request) -> Ledger.post {
-    _ = tasks.sleep(@waits[request.card_id])
-    if tasks.is_canceled() {
-      return if @reports_cancel { :canceled } else { :failed("stopped") }
-    }
-
-    is_healthy = request.card_id == "ann" or request.card_id.starts_with("healthy")
-    if is_healthy { Ledger.post(request) } else { :failed("stuck") }
-  }
 }
 
 type Waits = List<Wait> where it.size <= 8
@@ -79,25 +54,24 @@ test "however runs are stopped, a refund waits at most two runs for each stuck c
   is_slow: Bool,
   spare: Spare,
   stop: Stop,
-  reports_cancel: Bool,
+  hides_cancel: Bool,
   tick: Tick,
 ) {
   needed = if is_slow { 15s } else { 0s }
-  var waits = Map<Text, Duration>()
-  for index, wait in ahead { waits["ahead {index}"] = wait.time }
-  waits["ann"] = needed
-  for index, wait in behind { waits["behind {index}"] = wait.time }
-  for card_id, _ in waits { sell(card_id) }
+  var ledger = SlowLedger { hides_cancel }
+  for index, wait in ahead { ledger.sell_stuck("ahead {index}", wait.time) }
+  ledger.sell_healthy("ann", needed)
+  for index, wait in behind { ledger.sell_stuck("behind {index}", wait.time) }
 
   Clock.set("2028-02-15")
   expect run_due().is_empty()
-  for card_id, _ in waits { Fees.report(card_id, :purchase, moment("2028-01-31")) }
+  for card_id, _ in ledger.waits { Fees.report(card_id, :purchase, moment("2028-01-31")) }
 
   var saved = Fees.save()
-  for _ in 0..2 * (waits.size - 1) + 1 {
+  for _ in 0..2 * (ledger.waits.size - 1) + 1 {
     var stored = json.decode<json.Tree>(saved)
     stored.sort()
-    with Fees = Schedule.restore(stored.json()), Ledger = SlowLedger { waits, reports_cancel } {
+    with Fees = Schedule.restore(stored.json()), Ledger = copy ledger {
       run_for(needed + 1s + spare * 10s, stop)
       saved = Fees.save()
     }
@@ -154,52 +128,44 @@ test "a card with nothing due doesn't keep first place" {
 }
 
 test "stuck cards don't hold up a caller's own tasks either" {
-  for index in 0..20 { sell("stuck {index}") }
-  sell()
-  for index in 20..40 { sell("stuck {index}") }
+  var ledger = SlowLedger { hides_cancel: true }
+  for index in 0..20 { ledger.sell_stuck("stuck {index}") }
+  ledger.sell_healthy("ann", 0s)
+  for index in 20..40 { ledger.sell_stuck("stuck {index}") }
 
   Clock.set("2028-02-01")
   workers = each(1, 2)
-  with Ledger = StuckLedger {} {
-    for _ in 0..3 {
-      due = Fees.due_cards(Clock.now())
-      _ = tasks.within(4m, () => tasks.map(due, workers, card_id => run_card(card_id)))
-    }
+  with Ledger = ledger {
+    for _ in 0..3 { run_with_tasks(workers, 4m) }
   }
 
   expect Ledger.balances["ann"] == 22.50
 }
 
-// Never answers for a stuck card, and takes this long for any other.
-type BusyLedger { wait: Duration }
-
-BusyLedger is Ledger {
-  fn post(self, request: Request) -> Ledger.post {
-    _ = tasks.sleep(if request.card_id.starts_with("stuck") { 1h } else { @wait })
-    if tasks.is_canceled() { :canceled } else { Ledger.post(request) }
-  }
-}
-
 fn report_late(card_id: Str) { Fees.report(card_id, :purchase, moment("2028-01-20")) }
 
 // Charges all of these cards for February, and leaves a refund owed to the stuck ones and Ann.
-fn owe_refunds(healthy: Int, stuck: Int) {
-  owed = List.filled_by(stuck, index => "stuck {index}") + ["ann"]
-  for index in 0..healthy { sell("healthy {index}") }
-  for card_id in owed { sell(card_id) }
+// Returns a ledger that takes this long over each card that isn't stuck.
+fn owe_refunds(healthy: Int, stuck: Int, wait: Duration) -> SlowLedger {
+  var ledger = SlowLedger {}
+  for index in 0..healthy { ledger.sell_healthy("healthy {index}", wait) }
+  for index in 0..stuck { ledger.sell_stuck("stuck {index}") }
+  ledger.sell_healthy("ann", wait)
 
   Clock.set("2028-02-02")
   expect run_due().is_empty() and Ledger.balances["ann"] == 22.50
-  for card_id in owed { report_late(card_id) }
+  for card_id in ledger.stuck { report_late(card_id) }
+  report_late("ann")
+  ledger
 }
 
 test "a refund gets past stuck cards when several tasks share each run" {
   (stuck, workers, limit, wait) = each((5, 2, 31s, 2s), (33, 2, 245s, 10s), (61, 8, 100s, 15s))
-  owe_refunds(0, stuck)
+  ledger = owe_refunds(healthy: 0, stuck: stuck, wait: wait)
 
   var saved = Fees.save()
   is_restored = each(false, true)
-  with Ledger = BusyLedger { wait } {
+  with Ledger = ledger {
     for _ in 0..2 * stuck + 1 {
       Clock.advance(5m)
       if is_restored {
@@ -222,9 +188,9 @@ fn run_with_tasks(workers: Int, limit: Duration) {
 }
 
 test "a refund gets past a stuck card while other refunds keep coming ahead of it" {
-  owe_refunds(100, 1)
+  ledger = owe_refunds(healthy: 100, stuck: 1, wait: 2s)
   stop = each(Stop.all)
-  with Ledger = BusyLedger { wait: 2s } {
+  with Ledger = ledger {
     for run in 0..3 {
       Clock.advance(5m)
       report_late("healthy {run}")
@@ -298,23 +264,21 @@ fn Jam.expect_refund(self) {
 
   most_runs = 2 * (@ahead.size + @behind.size) + 1
 
-  var waits = Map<Text, Duration>()
-  for run in 0..most_runs { waits["healthy {run}"] = 10ms }
-  for index, wait in @ahead { waits["stuck ahead {index}"] = wait.time }
-  waits["ann"] = needed
-  for index, wait in @behind { waits["stuck behind {index}"] = wait.time }
-  for card_id, _ in waits { sell(card_id) }
+  var ledger = SlowLedger {}
+  for run in 0..most_runs { ledger.sell_healthy("healthy {run}", 10ms) }
+  for index, wait in @ahead { ledger.sell_stuck("stuck ahead {index}", wait.time) }
+  ledger.sell_healthy("ann", needed)
+  for index, wait in @behind { ledger.sell_stuck("stuck behind {index}", wait.time) }
 
   Clock.set("2028-02-15")
   expect run_due().is_empty()
-  for card_id, _ in waits {
-    if card_id.starts_with("stuck") or (card_id == "ann" and @was_stuck) { report_late(card_id) }
-  }
+  for card_id in ledger.stuck { report_late(card_id) }
+  if @was_stuck { report_late("ann") }
 
   var saved = Fees.save()
   for run in -@earlier_runs..most_runs {
     Ledger.is_down = run < 0
-    with Fees = Schedule.restore(saved), Ledger = SlowLedger { waits, reports_cancel: true } {
+    with Fees = Schedule.restore(saved), Ledger = copy ledger {
       if run == 0 { report_late("ann") }
       if run >= 0 and @is_busy { report_late("healthy {run}") }
       runs.make_one()
