@@ -1,6 +1,7 @@
 // What an issuer does, for all of the tests to share. Unless a test says otherwise, the card is
 // Ann's, whose id is "ann".
 
+import json
 import tasks
 import time
 import ./dormancy {
@@ -78,6 +79,13 @@ pub fn why(fee_month: Str, card_id: Str = "ann") -> Text {
 
 pub fn next_charge(card_id: Str = "ann") -> Text {
   if Fees.next_charge(card_id, Clock.now()) is some(next) { "{next}" } else { "none" }
+}
+
+// Puts each object's members in alphabetical order, as a database might.
+pub fn reordered(saved: Str) -> Text {
+  var tree = json.decode<json.Tree>(saved)
+  tree.sort()
+  tree.json()
 }
 
 // Support's clock may still say January, but February's fee has gone to the ledger.

@@ -5,7 +5,7 @@ import json
 import ./dormancy {
   ActivityKind, FailedTry, Fee, Fees, Ledger, Outcome, Schedule, Terms, moment, month, run_due,
 }
-import ./issuer { movements, run_months, run_on, sell, standard }
+import ./issuer { movements, reordered, run_months, run_on, sell, standard }
 
 with dormancy
 
@@ -87,13 +87,6 @@ test "a copy that has been reformatted is restored" {
   saved = Fees.save()
   reformatted: Text = each("{saved}\n", json.pretty(saved), reordered(saved))
   expect reformatted != saved and Schedule.restore(reformatted).save() == saved
-}
-
-// Puts each object's members in alphabetical order, as a database might.
-fn reordered(saved: Str) -> Text {
-  var tree = json.decode<json.Tree>(saved)
-  tree.sort()
-  tree.json()
 }
 
 test "a reordered copy keeps each card's period, and is refused without one" {

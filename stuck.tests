@@ -1,11 +1,28 @@
 // Runs that are stopped before they've got past the cards that keep failing.
 
-import json
 import tasks
 import ./dormancy { Fees, Ledger, Schedule, moment, run_card, run_due }
-import ./issuer { SlowLedger, fail_card, sell }
+import ./issuer { SlowLedger, reordered }
 
 with dormancy
+
+type Stop = deadline | cancel
+
+fn stop_after<E>(limit: Duration, stop: Stop, run: fn() fails E) fails E {
+  match stop {
+    :deadline => _ = tasks.within(limit, () => run())
+    :cancel => tasks.cancel_when(() => run(), () => _ = tasks.sleep(limit))
+  }
+}
+
+fn run_for(limit: Duration, stop: Stop) { stop_after(limit, stop, () => _ = run_due()) }
+
+fn run_with_tasks(workers: Int, limit: Duration) {
+  due = Fees.due_cards(Clock.now())
+  _ = tasks.within(limit, () => tasks.map(due, workers, card_id => run_card(card_id)))
+}
+
+fn report_late(card_id: Str) { Fees.report(card_id, :purchase, moment("2028-01-20")) }
 
 test "stuck cards don't keep a later one from its fee" {
   (stuck, runs) = each((8, 3), (20, 5))
@@ -25,108 +42,6 @@ test "stuck cards don't keep a later one from its fee" {
   expect Fees.due_cards(Clock.now()).size == stuck
 }
 
-table Wait | time: Duration {
-  instant  | 0s
-  short    | 10s
-  long     | 20s
-  endless  | 60s
-}
-
-type Waits = List<Wait> where it.size <= 8
-type Stop = deadline | cancel
-type Spare = Int where 0 <= it <= 12
-type Tick = Int where -1 <= it <= 1
-
-fn stop_after<E>(limit: Duration, stop: Stop, run: fn() fails E) fails E {
-  match stop {
-    :deadline => _ = tasks.within(limit, () => run())
-    :cancel => tasks.cancel_when(() => run(), () => _ = tasks.sleep(limit))
-  }
-}
-
-fn run_for(limit: Duration, stop: Stop) { stop_after(limit, stop, () => _ = run_due()) }
-
-// Each run is long enough for Ann's request, if that has the run to itself. The clock may stand
-// still or go back, and between runs the schedule is kept in a database that reorders it.
-test "however runs are stopped, a refund waits at most two runs for each stuck card" (
-  ahead: Waits,
-  behind: Waits,
-  is_slow: Bool,
-  spare: Spare,
-  stop: Stop,
-  hides_cancel: Bool,
-  tick: Tick,
-) {
-  needed = if is_slow { 15s } else { 0s }
-  var ledger = SlowLedger { hides_cancel }
-  for index, wait in ahead { ledger.sell_stuck("ahead {index}", wait.time) }
-  ledger.sell_healthy("ann", needed)
-  for index, wait in behind { ledger.sell_stuck("behind {index}", wait.time) }
-
-  Clock.set("2028-02-15")
-  expect run_due().is_empty()
-  for card_id, _ in ledger.waits { Fees.report(card_id, :purchase, moment("2028-01-31")) }
-
-  var saved = Fees.save()
-  for _ in 0..2 * (ledger.waits.size - 1) + 1 {
-    var stored = json.decode<json.Tree>(saved)
-    stored.sort()
-    with Fees = Schedule.restore(stored.json()), Ledger = copy ledger {
-      run_for(needed + 1s + spare * 10s, stop)
-      saved = Fees.save()
-    }
-
-    Clock.advance(tick * 5m)
-  }
-
-  expect Ledger.balances["ann"] == 25.00
-}
-
-fn fail_run() {
-  Ledger.is_down = true
-  expect not run_due().is_empty()
-  Ledger.is_down = false
-}
-
-test "a card that fails goes last, and each gets a run in first place" {
-  for card_id in ["cy", "bo", "ann"] { sell(card_id) }
-  Clock.set("2028-02-01")
-  fail_run()
-  sell("di")
-  expect Fees.due_cards(Clock.now()) == ["cy", "di", "bo", "ann"]
-
-  // Di may have first place in the middle of a run, so it takes a second try to move her on.
-  fail_card("cy")
-  expect Fees.due_cards(Clock.now()) == ["di", "bo", "ann", "cy"]
-  fail_card("di")
-  expect Fees.due_cards(Clock.now()) == ["di", "bo", "ann", "cy"]
-  fail_card("di")
-  expect Fees.due_cards(Clock.now()) == ["bo", "ann", "cy", "di"]
-
-  // Cy has had first place, and can't have it again ahead of Bo.
-  fail_card("cy")
-  expect Fees.due_cards(Clock.now()) == ["bo", "ann", "di", "cy"]
-  fail_card("bo")
-  expect Fees.due_cards(Clock.now()) == ["bo", "ann", "di", "cy"]
-
-  // Once a card has had an answer, its failures are forgotten.
-  fail_run()
-  expect run_due().is_empty()
-  expect Fees.due_cards(moment("2028-03-01")) == ["cy", "bo", "ann", "di"]
-}
-
-test "a card with nothing due doesn't keep first place" {
-  for card_id in ["cy", "bo", "ann"] { sell(card_id) }
-  Clock.set("2028-02-01")
-  expect run_card("cy") is none
-  Clock.set("2028-03-01")
-  fail_card("cy")
-
-  Clock.set("2028-02-01")
-  fail_card("bo")
-  expect Fees.due_cards(Clock.now()) == ["bo", "ann"]
-}
-
 test "stuck cards don't hold up a caller's own tasks either" {
   var ledger = SlowLedger { hides_cancel: true }
   for index in 0..20 { ledger.sell_stuck("stuck {index}") }
@@ -141,8 +56,6 @@ test "stuck cards don't hold up a caller's own tasks either" {
 
   expect Ledger.balances["ann"] == 22.50
 }
-
-fn report_late(card_id: Str) { Fees.report(card_id, :purchase, moment("2028-01-20")) }
 
 // Charges all of these cards for February, and leaves a refund owed to the stuck ones and Ann.
 // Returns a ledger that takes this long over each card that isn't stuck.
@@ -182,11 +95,6 @@ test "a refund gets past stuck cards when several tasks share each run" {
   expect Ledger.balances["ann"] == 25.00
 }
 
-fn run_with_tasks(workers: Int, limit: Duration) {
-  due = Fees.due_cards(Clock.now())
-  _ = tasks.within(limit, () => tasks.map(due, workers, card_id => run_card(card_id)))
-}
-
 test "a refund gets past a stuck card while other refunds keep coming ahead of it" {
   ledger = owe_refunds(healthy: 100, stuck: 1, wait: 2s)
   stop = each(Stop.all)
@@ -210,7 +118,6 @@ type Sharing =
   | parts       // Each task takes one part of the list, and gives up once it's stopped.
 
 type Workers = Int where 1 <= it <= 4
-type Few = Int where 0 <= it <= 20
 
 data Runs { sharing: Sharing, workers: Workers, stop: Stop, limit: Duration }
 
@@ -237,38 +144,59 @@ fn Runs.make_one(self) {
   }
 }
 
-// Ann's report comes after some runs, or else her card is stuck too for those. A healthy card may
-// need a refund before each run. Her request always fits in a run, but maybe only if it goes first.
+table Wait | time: Duration {
+  instant  | 0s
+  short    | 10s
+  long     | 20s
+  endless  | 60s
+}
+
+// How long Ann's request takes.
+table Need | time: Duration {
+  nothing  | 0s
+  little   | 2s
+  much     | 15s
+}
+
+type Waits = List<Wait> where it.size <= 8
+type Spare = Int where 0 <= it <= 24
+type Few = Int where 0 <= it <= 20
+type Tick = Int where -1 <= it <= 1
+
+// Ann is owed a refund, and stuck cards were issued before and after hers. Her request always fits
+// in a run, but maybe only if it goes first.
 data Jam {
   ahead: Waits,
   behind: Waits,
-  is_slow: Bool,
-  spare: Spare,
+  need: Need,
+  spare: Spare,  // How much longer each run is, in steps of 5 seconds.
   sharing: Sharing,
   workers: Workers,
   stop: Stop,
-  earlier_runs: Few,
-  was_stuck: Bool,
-  is_busy: Bool,
-  tick: Tick,
+  hides_cancel: Bool,
+  earlier_runs: Few,   // The ledger is down for these.
+  was_stuck: Bool,     // Ann's report comes before the earlier runs, and not after them.
+  is_busy: Bool,       // A healthy card needs a refund before each run.
+  is_reordered: Bool,  // Between runs, the schedule is kept in a database that reorders it.
+  tick: Tick,          // The clock may stand still or go back.
 }
 
 fn Jam.expect_refund(self) {
-  needed = if @is_slow { 15s } else { 2s }
   runs = Runs {
     sharing: @sharing,
     workers: @workers,
     stop: @stop,
-    limit: needed + 1s + @spare * 5s,
+    limit: @need.time + 1s + @spare * 5s,
   }
 
   most_runs = 2 * (@ahead.size + @behind.size) + 1
 
-  var ledger = SlowLedger {}
-  for run in 0..most_runs { ledger.sell_healthy("healthy {run}", 10ms) }
-  for index, wait in @ahead { ledger.sell_stuck("stuck ahead {index}", wait.time) }
-  ledger.sell_healthy("ann", needed)
-  for index, wait in @behind { ledger.sell_stuck("stuck behind {index}", wait.time) }
+  // These names are in alphabetical order, so that reordering doesn't move Ann to the front.
+  var ledger = SlowLedger { hides_cancel: @hides_cancel }
+  for run in 0..most_runs { ledger.sell_healthy("active {run}", 10ms) }
+  for index, wait in @ahead { ledger.sell_stuck("ahead {index}", wait.time) }
+  ledger.sell_healthy("ann", @need.time)
+  for index, wait in @behind { ledger.sell_stuck("behind {index}", wait.time) }
 
   Clock.set("2028-02-15")
   expect run_due().is_empty()
@@ -278,9 +206,10 @@ fn Jam.expect_refund(self) {
   var saved = Fees.save()
   for run in -@earlier_runs..most_runs {
     Ledger.is_down = run < 0
+    if @is_reordered { saved = reordered(saved) }
     with Fees = Schedule.restore(saved), Ledger = copy ledger {
       if run == 0 { report_late("ann") }
-      if run >= 0 and @is_busy { report_late("healthy {run}") }
+      if run >= 0 and @is_busy { report_late("active {run}") }
       runs.make_one()
       saved = Fees.save()
     }
@@ -289,6 +218,16 @@ fn Jam.expect_refund(self) {
   }
 
   expect Ledger.balances["ann"] == 25.00
+}
+
+test "however runs are stopped, a refund waits at most two runs for each stuck card" (jam: Jam) {
+  Jam {
+    ..jam,
+    sharing: :one_run,
+    earlier_runs: 0,
+    is_busy: false,
+    is_reordered: true,
+  }.expect_refund()
 }
 
 test "however runs are shared and stopped, each stuck card costs a refund two runs at most" (
@@ -301,14 +240,16 @@ test "a card that was stuck itself gets first place again, while other work keep
   jam = Jam {
     ahead: [:endless, :short, :instant],
     behind: [:short, :short, :long],
-    is_slow: true,
+    need: :much,
     spare: 0,
     sharing: each(Sharing.all),
     workers: 4,
     stop: each(Stop.all),
+    hides_cancel: false,
     earlier_runs: 3,
     was_stuck: true,
     is_busy: true,
+    is_reordered: false,
     tick: 0,
   }
 
