@@ -91,6 +91,19 @@ test "a late closing has the fees since then refunded" {
       + "2028-03-01."
 }
 
+test "a refund names the closing if that came by the time the fee was due, and else the report" {
+  charge_february_to_april()
+  Fees.report("ann", :purchase, moment("2028-01-20"))
+  close("2028-03-01")
+  expect run_daily_until("2028-04-11") == 0 and Ledger.balances["ann"] == 25.00
+
+  refunded = "was charged and then refunded, because"
+  expect why("2028-02").ends_with("{refunded} of a purchase on 2028-01-20.")
+  for fee_month in ["2028-03", "2028-04"] {
+    expect why(fee_month).ends_with("{refunded} the card was closed on 2028-03-01.")
+  }
+}
+
 test "a fee that came due just before the closing stands" {
   charge_february_to_april()
   close(each("2028-03-01T00:00:01Z", "2028-03-01T00:00:00.000001Z"))

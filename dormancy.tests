@@ -1,6 +1,8 @@
 // Which fees a card is charged, and when. Each other subject has a .tests file named after it.
 
-import ./issuer { movements, run_months, run_on, sell, standard }
+import ./issuer {
+  balance_on, movements, next_charge, report, run_months, run_on, sell, standard, why,
+}
 
 with dormancy
 
@@ -22,11 +24,29 @@ test "any activity puts the fees off for another whole year" {
   expect movements() == ["2028-02 -2.50", "2029-03 -2.50"]
 }
 
+test "activity goes by its date in UTC" {
+  sell()
+  report("2027-01-31T23:30:00-05:00")
+  expect balance_on("2028-02-01") == 25.00 and next_charge() == "2028-03"
+  expect why("2028-02")
+    .ends_with("was not charged, because of a purchase on 2027-02-01, within the dormant period.")
+}
+
 test "fees stop when the balance no longer covers one" {
   sell("ann", 6.00)
   run_months("2028-02", "2028-06")
   expect movements() == ["2028-02 -2.50", "2028-03 -2.50"]
   expect Ledger.balances["ann"] == 1.00
+}
+
+test "a month that the balance didn't cover isn't tried again after a credit" {
+  sell(balance: 1.00)
+  expect balance_on("2028-02-10") == 1.00
+  Ledger.balances["ann"] += 10.00
+
+  expect balance_on("2028-02-29") == 11.00
+  expect why("2028-02").ends_with("was not charged, because the balance of 1.00 did not cover it.")
+  expect balance_on("2028-03-01") == 8.50
 }
 
 test "a new rate applies only to new cards" {

@@ -1,5 +1,5 @@
 import ./dormancy { Fees, Ledger, Schedule, moment, month, run_due }
-import ./issuer { expect_february_sent, run_on, sell, why }
+import ./issuer { expect_february_sent, run_daily_until, run_on, sell, why }
 
 with dormancy
 
@@ -222,4 +222,17 @@ test "support gets none of the ledger's words, and the run's failed try has them
   )
   expect not "{told}".contains(reason)
   expect told.status is :unconfirmed(:charge, some(last)) and not "{last.problem}".contains(reason)
+}
+
+test "a saved copy has the ledger's reason whole, and support still doesn't once it's restored" {
+  sell()
+  Ledger.post.answer_next(:failed("disk full"))
+  expect run_daily_until("2028-02-01") == 1
+  saved = Fees.save()
+  expect saved.contains(`"disk full"`)
+
+  with Fees = Schedule.restore(saved) {
+    expect why("2028-02")
+      .ends_with("(2028-02 fee, tried at 2028-02-01T00:05:00.000Z: the ledger reported an error).")
+  }
 }

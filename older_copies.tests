@@ -69,6 +69,22 @@ test "an older copy knows that a fee was sent from its failed try, even after a 
   }
 }
 
+test "an older copy's failed try keeps the fee's waiver through a withdrawal" {
+  saved = copy_of_ann(
+    `"activities":[{"kind":"purchase","at":"2027-09-20T00:00:00.000Z"}],"outcomes":[],`
+      + `"failed_try":{"card_id":"ann","month":"2028-02","at":"2028-02-01T00:00:00.000Z",`
+      + `"problem":"timed_out"}`
+  )
+  Ledger.balances["ann"] = 25.00
+  Clock.set("2028-02-01")
+
+  with Fees = Schedule.restore(saved) {
+    withdraw_as_of("2027-09-20", "2028-01-20")
+    expect next_charge() == "2028-03"
+    expect balance_on("2028-02-29") == 25.00 and balance_on("2028-03-01") == 22.50
+  }
+}
+
 test "a copy from before requests were remembered still makes the refund that was earned" {
   sell()
   expect balance_on("2028-03-10") == 20.00

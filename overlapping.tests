@@ -38,6 +38,16 @@ test "overlapping runs, reports and lost messages leave each card with the right
   }
 }
 
+test "overlapping runs charge neither a month that was missed nor one in which the card was used" {
+  sell()
+  report("2028-03-01")
+  Clock.set("2028-03-02")
+
+  simulate(() => _ = tasks.all(() => run_due(), () => run_card("ann")))
+  expect run_due().is_empty() and movements().is_empty()
+  expect Ledger.outcomes.values() is [:expired, :canceled(_)]
+}
+
 test "a closing in the middle of overlapping runs leaves the fee unpaid, and ends the requests" {
   sell()
   Clock.set("2028-02-01")

@@ -38,6 +38,16 @@ test "a card that fails goes last, and each gets a run in first place" {
   expect Fees.due_cards(moment("2028-03-01")) == ["cy", "bo", "ann", "di"]
 }
 
+test "first place passes to a card that hasn't failed, which keeps it when another fails" {
+  for card_id in ["ann", "bo", "cy"] { sell(card_id) }
+  Clock.set("2028-02-01")
+  for _ in 0..2 { fail_card("bo") }
+  expect Fees.due_cards(Clock.now()) == ["ann", "cy", "bo"]
+
+  fail_card("cy")
+  expect Fees.due_cards(Clock.now()) == ["ann", "bo", "cy"]
+}
+
 test "a card with nothing due doesn't keep first place" {
   for card_id in ["cy", "bo", "ann"] { sell(card_id) }
   Clock.set("2028-02-01")

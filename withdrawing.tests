@@ -71,6 +71,22 @@ test "a month is used until its last report is withdrawn" {
   expect next_charge() == "2028-02"
 }
 
+test "of two reports at the same time the first is named, and each withdrawal brings up the next" {
+  sell()
+  Fees.report("ann", :reload, moment("2027-09-20"))
+  report("2027-09-20")
+  Fees.report("ann", :balance_check, moment("2027-09-05"))
+  expect run_daily_until("2027-10-01") == 0
+  expect why("2028-02").ends_with("waived, because of a reload on 2027-09-20, {unless}.")
+
+  Fees.withdraw("ann", :reload, moment("2027-09-20"), Clock.now())
+  expect why("2028-02").ends_with("waived, because of a purchase on 2027-09-20, {unless}.")
+
+  withdraw("2027-09-20")
+  expect why("2028-02").ends_with("waived, because of a balance check on 2027-09-05, {unless}.")
+  expect next_charge() == "2028-10"
+}
+
 test "a refund that a report has earned is still made" {
   sell()
   expect balance_on("2028-04-10") == 17.50
@@ -201,6 +217,17 @@ test "a fee that has been sent keeps its waiver, even if the withdrawal was made
   expect run_daily_until("2028-02-01") == 1
   withdraw_as_of("2027-09-20", "2028-01-20")
   expect balance_on("2028-02-29") == 25.00 and balance_on("2028-03-01") == 22.50
+}
+
+test "a withdrawal that's dated ahead lets off every month until then" {
+  sell()
+  report("2027-09-20")
+  expect run_daily_until("2028-01-20") == 0
+  withdraw_as_of("2027-09-20", "2028-04-15")
+
+  expect next_charge() == "2028-05"
+  expect why("2028-04").ends_with("is to be waived, because of a purchase on 2027-09-20.")
+  expect balance_on("2028-04-30") == 25.00 and balance_on("2028-05-01") == 22.50
 }
 
 test "a withdrawal that's made at an impossible time is refused, even as a repeat" {
