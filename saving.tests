@@ -5,7 +5,9 @@ import json
 import ./dormancy {
   ActivityKind, FailedTry, Fee, Fees, Ledger, Outcome, Schedule, Terms, moment, month, run_due,
 }
-import ./issuer { movements, reordered, run_months, run_on, sell, standard }
+import ./issuer {
+  fail_card, movements, reordered, report, run_months, run_on, sell, standard, withdraw,
+}
 
 with dormancy
 
@@ -252,6 +254,27 @@ test "a copy whose reports and withdrawals contradict each other is refused" {
     saved.replace(`"last_sent":"2028-02","made_at"`, `"last_sent":"2028-03","made_at"`),
   )
   expect Schedule.restore(damaged) fails json.Error { .. }
+}
+
+test "a copy that contradicts itself is refused by the names that it was saved with" {
+  sell()
+  run_months("2028-02", "2028-02")
+  for at in ["2028-06-05", "2028-06-20", "2072-06-10"] { report(at) }
+  withdraw("2072-06-10")
+  Clock.set("2028-03-01")
+  fail_card("ann")
+
+  (right, wrong, names): (Str, Str, Str) = each(
+    (`"charged":2.50`, `"charged":4.00`, `"terms" and "outcomes"`),
+    ("2027-01-15", "9999-01-15", `"terms", "sold_at" and "outcomes"`),
+    (`"outcomes":[`, `"outcomes":["closed",`, `"outcomes"`),
+    (`{"charged":2.50}`, `"closed"`, `"outcomes" and "closed_at"`),
+    ("2028-06-05", "2028-07-05", `"activities" and "crowded"`),
+    ("2072-06-10", "2028-06-05", `"activities", "crowded", "withdrawn" and "last_sent"`),
+    (`"last_turn":1`, `"last_turn":0`, `"turns" and "last_turn"`),
+  )
+  expect Schedule.restore(Fees.save().replace(right, wrong)) fails e
+    and "{e}".cut_text(": ").1 == "breaks a rule on {names}"
 }
 
 test "a ledger can store an outcome as JSON" (outcome: Outcome) {
