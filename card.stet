@@ -28,11 +28,11 @@ pub type Card {
 
   // The latest activity of each month that had any. Fees go by these alone, so a busy card takes
   // no longer to decide.
-  pub readonly activities: List<Activity>,
+  pub readonly latest_per_month: List<Activity>,
 
   // Every report of the months that have had several, in the order that they came. A copy that was
   // saved before cards had this only knows of each month's latest.
-  pub readonly crowded: Set<Activity>?,
+  pub readonly all_in_busy_months: Set<Activity>?,
 
   // The reports that have been taken out of those two.
   withdrawn: List<Withdrawal>?,
@@ -51,28 +51,36 @@ pub type Card {
   // The earliest time as of which the card has been closed, which may be in the future.
   pub readonly closed_at: Moment?,
 }
-  claim every outcome in @outcomes { outcome.cost() == 0 or outcome.cost() == @terms.monthly_fee }
+  claim every outcome in @outcomes { outcome.cost() == 0 or outcome.cost() == @terms.monthly_fee },
+    `breaks a rule on "terms" and "outcomes"`
   claim @outcomes.is_empty()
-    or month_of(@sold_at) + @terms.dormant_months + @outcomes.size < month_count
-  claim every index in 1..@outcomes.size { @outcomes[index - 1] is not :closed }
-  claim @closed_at is not none or @outcomes.last() is not some(:closed)
+      or month_of(@sold_at) + @terms.dormant_months + @outcomes.size < month_count,
+    `breaks a rule on "terms", "sold_at" and "outcomes"`
+  claim every index in 1..@outcomes.size { @outcomes[index - 1] is not :closed },
+    `breaks a rule on "outcomes"`
+  claim @closed_at is not none or @outcomes.last() is not some(:closed),
+    `breaks a rule on "outcomes" and "closed_at"`
 
   // Each report counts, through its month's latest, until it's withdrawn. From then on it only
   // counts for months that had begun or been sent.
-  claim if @crowded is some(reports) {
+  claim if @all_in_busy_months is some(reports) {
     every report in reports {
-      @activities.any(kept => month_of(kept.at) == month_of(report.at) and kept.at >= report.at)
+      @latest_per_month.any(
+        kept => month_of(kept.at) == month_of(report.at) and kept.at >= report.at
+      )
     }
-  }
+  },
+    `breaks a rule on "activities" and "crowded"`
   claim if @withdrawn is some(all) {
     every withdrawal in all {
-      not @activities.has(withdrawal.activity)
-        and not (@crowded is some(reports) and reports.has(withdrawal.activity))
+      not @latest_per_month.has(withdrawal.activity)
+        and not (@all_in_busy_months is some(reports) and reports.has(withdrawal.activity))
         and if withdrawal.last_sent is some(then) {
           @last_sent is some(latest) and month_number(then) <= month_number(latest)
         }
     }
-  }
+  },
+    `breaks a rule on "activities", "crowded", "withdrawn" and "last_sent"`
   claim every method except [withdraw] { @withdrawn == old @withdrawn }
   claim every method {
     @id == old @id and @terms == old @terms and @sold_at == old @sold_at
@@ -81,15 +89,20 @@ pub type Card {
   claim every method except [close] { @closed_at == old @closed_at }
 
 // The lists have no defaults, so that a damaged copy can't be read as a card that was never used.
-pub Card is Json
+// Saved copies keep the names that the fields first had. A type that renames any gets no message of
+// Stet's for a copy that breaks a claim, so the claims above spell theirs out.
+pub Card is Json {
+  latest_per_month as "activities"
+  all_in_busy_months as "crowded"
+}
 
 pub fn Card.new(id: Str, terms: Terms, sold_at: Moment) -> Card {
   Card {
     id,
     terms,
     sold_at,
-    activities: [],
-    crowded: none,
+    latest_per_month: [],
+    all_in_busy_months: none,
     withdrawn: none,
     outcomes: [],
     failed_try: none,
@@ -109,30 +122,34 @@ pub fn Card.report(edit self, activity: Activity) {
 
   // Each month keeps its latest activity, and gains no second one.
   claim (is_withdrawn or @has_kept(activity))
-    and every earlier in old @activities { @has_kept(earlier) }
+    and every earlier in old @latest_per_month { @has_kept(earlier) }
   claim if (old self).was_used_in(month_of(activity.at)) {
-    @activities.size == old @activities.size
+    @latest_per_month.size == old @latest_per_month.size
   }
 
-  claim every kept in @activities { kept == activity or (old @activities).has(kept) }
+  claim every kept in @latest_per_month { kept == activity or (old @latest_per_month).has(kept) }
   claim every other: Activity {
     @has_report(other) == ((other == activity and not is_withdrawn) or (old self).has_report(other))
   }
 
-  claim identical(self, Card { ..old self, activities: @activities, crowded: @crowded })
+  claim identical(self, Card {
+    ..old self,
+    latest_per_month: @latest_per_month,
+    all_in_busy_months: @all_in_busy_months,
+  })
 
   if @has_withdrawn(activity) { return }
 
   month = month_of(activity.at)
-  index = @activities.find_where(kept => month_of(kept.at) == month)
-    else return @activities.push(activity)
+  index = @latest_per_month.find_where(kept => month_of(kept.at) == month)
+    else return @latest_per_month.push(activity)
 
-  latest = @activities[index]
+  latest = @latest_per_month[index]
   if activity == latest { return }
-  if activity.at > latest.at { @activities[index] = activity }
+  if activity.at > latest.at { @latest_per_month[index] = activity }
 
-  if @crowded is none { @crowded = Set() }
-  if edit @crowded is some(reports) {
+  if @all_in_busy_months is none { @all_in_busy_months = Set() }
+  if edit @all_in_busy_months is some(reports) {
     reports.add(latest)
     reports.add(activity)
   }
@@ -140,7 +157,8 @@ pub fn Card.report(edit self, activity: Activity) {
 
 // Whether this has been reported, and not withdrawn.
 pub fn Card.has_report(self, activity: Activity) -> Bool {
-  @activities.has(activity) or (@crowded is some(reports) and reports.has(activity))
+  @latest_per_month.has(activity)
+    or (@all_in_busy_months is some(reports) and reports.has(activity))
 }
 
 // Takes back a report, for the months that begin after `made_at` and haven't been sent.
@@ -183,12 +201,12 @@ pub fn Card.withdraw(edit self, activity: Activity, made_at: Moment) {
     all.push(Withdrawal { activity, last_sent: @last_sent, made_at })
   }
 
-  @activities.retain(kept => kept != activity)
-  if edit @crowded is some(reports) {
+  @latest_per_month.retain(kept => kept != activity)
+  if edit @all_in_busy_months is some(reports) {
     reports.retain(other => other != activity)
     month = month_of(activity.at)
     rest = reports.keys().filter(other => month_of(other.at) == month)
-    if rest.max_by(other => other.at) is some(latest) { @activities.push_unique(latest) }
+    if rest.max_by(other => other.at) is some(latest) { @latest_per_month.push_unique(latest) }
   }
 }
 
@@ -210,12 +228,14 @@ pub fn Card.has_lasting_report(self, month: MonthNumber, until: Int) -> Bool {
 }
 
 pub spec fn Card.was_used_in(self, month: Int) -> Bool {
-  @activities.any(activity => month_of(activity.at) == month)
+  @latest_per_month.any(activity => month_of(activity.at) == month)
 }
 
 // Whether the card has this activity, or one that's no earlier in the same month.
 pub spec fn Card.has_kept(self, activity: Activity) -> Bool {
-  @activities.any(kept => month_of(kept.at) == month_of(activity.at) and kept.at >= activity.at)
+  @latest_per_month.any(
+    kept => month_of(kept.at) == month_of(activity.at) and kept.at >= activity.at
+  )
 }
 
 pub fn Card.close(edit self, at: Moment) {
@@ -270,7 +290,7 @@ pub spec fn Card.was_used_in_period(self, month: Int) -> Bool {
 // Whether any report that counts for a month's fee is from the start of one month until the start
 // of another.
 pub spec fn Card.was_used_between(self, month: Int, from: Int, until: Int) -> Bool {
-  @activities.any(activity => from <= month_of(activity.at) < until)
+  @latest_per_month.any(activity => from <= month_of(activity.at) < until)
     or @withdrawals().any(
       withdrawal => withdrawal.counts_for(month)
         and from <= month_of(withdrawal.activity.at) < until
@@ -292,7 +312,7 @@ pub fn Card.latest_activity(self, month: Int, from: Int, until: Int) -> Activity
   claim (result is not none) == @was_used_between(month, from, until)
   claim if result is some(latest) { @is_latest(latest, month, from, until) }
 
-  var latest = @activities
+  var latest = @latest_per_month
     .filter(activity => from <= month_of(activity.at) < until)
     .max_by(activity => activity.at)
   for withdrawal in @withdrawals() {
@@ -306,10 +326,12 @@ pub fn Card.latest_activity(self, month: Int, from: Int, until: Int) -> Activity
 }
 
 pub spec fn Card.is_latest(self, latest: Activity, month: Int, from: Int, until: Int) -> Bool {
-  (@activities.has(latest)
+  (@latest_per_month.has(latest)
       or @withdrawals().any(other => other.activity == latest and other.counts_for(month)))
     and from <= month_of(latest.at) < until
-    and @activities.all(other => other.at <= latest.at or not (from <= month_of(other.at) < until))
+    and @latest_per_month.all(
+      other => other.at <= latest.at or not (from <= month_of(other.at) < until)
+    )
     and @withdrawals().all(
       other => other.activity.at <= latest.at
         or not (other.counts_for(month) and from <= month_of(other.activity.at) < until)
@@ -352,7 +374,7 @@ fn Card.month_to_refund(self) -> Int? {
   }
 
   first = @first_fee_month()
-  for activity in @activities {
+  for activity in @latest_per_month {
     start = month_of(activity.at) + 1 - first
     for index in max(start, 0)..min(start + @terms.dormant_months, @outcomes.size) {
       if @outcomes[index] is :charged(_) { return first + index }
@@ -500,8 +522,8 @@ pub fn Card.settle(edit self, month: MonthNumber, outcome: Outcome) {
     other == month or @outcome(other) == (old self).outcome(other)
   }
 
-  claim @activities == old @activities and @failed_try is none
-  claim identical(@crowded, old @crowded)
+  claim @latest_per_month == old @latest_per_month and @failed_try is none
+  claim identical(@all_in_busy_months, old @all_in_busy_months)
 
   @failed_try = none
   index = month - @first_fee_month()
@@ -531,7 +553,7 @@ pub fn Card.next_chargeable_month(self, now: Moment) -> Int {
   claim @is_chargeable(result, now) and not @is_chargeable(result - 1, now)
 
   var month = max(@scheduled_month(), month_of(now))
-  for activity in @activities {
+  for activity in @latest_per_month {
     month = max(month, month_of(activity.at) + @terms.dormant_months + 1)
   }
 

@@ -36,7 +36,7 @@ test "reports may be repeated or out of order" {
     card.report(purchase(date))
   }
 
-  expect card.activities.size == 2
+  expect card.latest_per_month.size == 2
   expect card.activity_in_period(number("2028-02")) == purchase("2027-06-20")
 }
 
@@ -44,7 +44,7 @@ test "a month keeps its latest activity, whichever is reported last" {
   var card = sold_on("2027-01-15")
   dates = each(["2027-06-20", "2027-06-05"], ["2027-06-05", "2027-06-20"])
   for date in dates { card.report(purchase(date)) }
-  expect card.activities == [purchase("2027-06-20")]
+  expect card.latest_per_month == [purchase("2027-06-20")]
 }
 
 test "a card knows each report by its kind and time, even if it isn't its month's latest" {

@@ -405,7 +405,7 @@ pub proof fn months_agree_with_dates(card: Card, month: YearMonth) {
   claim (month_number(month) >= card.first_fee_month()) == has_passed(period, card.sold_at, due_at)
   claim card.was_closed_by(month_number(month)) == (card.closed_at is some(at) and at <= due_at)
   claim card.was_used_in_period(month_number(month))
-    == (card.activities.any(activity => is_in_period(period, activity.at, month))
+    == (card.latest_per_month.any(activity => is_in_period(period, activity.at, month))
       or card.withdrawals().any(
         withdrawal => ((withdrawal.last_sent is some(last) and month <= last)
             or (withdrawal.made_at is some(at) and due_at <= at))

@@ -238,7 +238,7 @@ pub fn Schedule.issue(edit self, card_id: Str, terms: Terms, sold_at: Moment) fa
   claim if is_in_range(sold_at) and not (old self).knows(card_id) { succeeds }
   claim every id, card in old @cards { identical(@cards[id], card) }
   claim if succeeds and not (old @cards).has(card_id) {
-    @cards[card_id].activities.is_empty()
+    @cards[card_id].latest_per_month.is_empty()
       and @cards[card_id].outcomes.is_empty()
       and @cards[card_id].closed_at is none
   }
@@ -270,13 +270,13 @@ pub fn Schedule.report(edit self, card_id: Str, kind: ActivityKind, at: Moment) 
 
   // Just that activity is recorded, and on that card alone.
   claim if succeeds and not is_withdrawn {
-    @cards[id].has_kept(Activity { kind, at }) and every kept in @cards[id].activities {
-      kept == Activity { kind, at } or (old @cards)[id].activities.has(kept)
+    @cards[id].has_kept(Activity { kind, at }) and every kept in @cards[id].latest_per_month {
+      kept == Activity { kind, at } or (old @cards)[id].latest_per_month.has(kept)
     }
   }
 
   claim if succeeds {
-    every earlier in (old @cards)[id].activities { @cards[id].has_kept(earlier) }
+    every earlier in (old @cards)[id].latest_per_month { @cards[id].has_kept(earlier) }
   }
 
   claim if succeeds { @cards[id].outcomes == (old @cards)[id].outcomes }
@@ -371,7 +371,7 @@ pub fn Schedule.close(edit self, card_id: Str, at: Moment) fails Refusal {
 
   // Nothing else changes.
   claim if succeeds {
-    @cards[id].activities == (old @cards)[id].activities
+    @cards[id].latest_per_month == (old @cards)[id].latest_per_month
       and @cards[id].outcomes == (old @cards)[id].outcomes
   }
 
@@ -569,7 +569,7 @@ internal fn Schedule.next_request(edit self, card_id: Str, now: Moment) -> Reque
   claim if succeeds and result is some(request) { @cards[id].was_sent(month_number(request.month)) }
 
   claim if succeeds {
-    @cards[id].activities == (old @cards)[id].activities
+    @cards[id].latest_per_month == (old @cards)[id].latest_per_month
       and @cards[id].outcomes == (old @cards)[id].outcomes
   }
 
@@ -607,7 +607,10 @@ internal fn Schedule.settle(edit self, request: Request, answer: Outcome) -> Boo
     other == id or identical(@cards.get(other), (old @cards).get(other))
   }
 
-  claim if succeeds { @cards[id].activities == (old @cards)[id].activities }
+  claim if succeeds {
+    @cards[id].latest_per_month == (old @cards)[id].latest_per_month
+  }
+
   claim if succeeds {
     every other: MonthNumber {
       other == number or @cards[id].outcome(other) == (old @cards)[id].outcome(other)
@@ -625,7 +628,7 @@ internal fn Schedule.note_failure(edit self, failure: FailedTry) fails Refusal {
   claim never panics
   claim succeeds == (old self).knows(failure.card_id)
   claim every id, card in old @cards {
-    @cards[id].activities == card.activities and @cards[id].outcomes == card.outcomes
+    @cards[id].latest_per_month == card.latest_per_month and @cards[id].outcomes == card.outcomes
   }
 
   edit card = @cards.get(@first_number(failure.card_id)) else fail :unknown_card
