@@ -502,8 +502,9 @@ pub fn Schedule.next_charge(self, card_id: Str, now: Moment) -> YearMonth? fails
   year_month(try MonthNumber.of(card.next_chargeable_month(now)))
 }
 
-// The newest numbers of the cards that have a fee or a refund to settle, in the order to take them,
-// with those that keep failing last. This looks at every card.
+// The newest numbers of the cards that have a fee or a refund to settle, in the order to take them.
+// Cards that keep failing go after the others, except that one card at a time may hold first place,
+// even if it's failing, so that it gets a whole run. This looks at every card.
 pub fn Schedule.due_cards(self, now: Moment) -> List<Text> {
   claim every id, card in @cards {
     result.has(@newest_number(id)) == (card.next_request(now) is not none)
@@ -521,7 +522,7 @@ pub fn Schedule.due_cards(self, now: Moment) -> List<Text> {
     if card.next_request(now) is not none { due.push(@newest_number(id)) }
   }
 
-  if @queue is some(queue) { due.sort_by_int(id => queue.place(@first_number(id))) }
+  if @queue is some(queue) { due.sort_by_int(id => queue.rank(@first_number(id))) }
   due
 }
 
@@ -531,17 +532,13 @@ internal fn Schedule.end_turn(edit self, failure: FailedTry, may_be_first: Bool)
   claim identical(self, Schedule { ..old self, queue: @queue })
 
   var queue = @queue.take() else Queue.new()
-
-  // A card with nothing due is never tried, so it would never make way for another.
-  for id in queue.leaders() {
-    if @cards.get(id)?.next_request(failure.at) is none { queue.forget(id) }
-  }
-
-  if queue.end_turn(@first_number(failure.card_id), failure.problem is :canceled, may_be_first) {
-    // This looks at every card, but only once in a run.
-    queue.pass_on(@cards.filter_map((_, card) => card.next_request(failure.at)?.card_id))
-  }
-
+  queue.note_failure(
+    @first_number(failure.card_id),
+    was_canceled: failure.problem is :canceled,
+    may_be_first: may_be_first,
+    is_due: id => @cards.get(id)?.next_request(failure.at) is not none,
+    list_due: () => @cards.filter_map((_, card) => card.next_request(failure.at)?.card_id),
+  )
   @queue = queue
 }
 
