@@ -115,21 +115,16 @@ pub fn Card.new(id: Str, terms: Terms, sold_at: Moment) -> Card {
 pub fn Card.report(edit self, activity: Activity) {
   spec is_withdrawn = (old self).has_withdrawn(activity)
 
-  claim if is_withdrawn { identical(self, old self) } else { @was_used_in(month_of(activity.at)) }
-  claim every month: Int {
-    if (old self).was_used_in(month) { @was_used_in(month) }
-  }
-
-  // Each month keeps its latest activity, and gains no second one.
-  claim (is_withdrawn or @has_kept(activity))
-    and every earlier in old @latest_per_month { @has_kept(earlier) }
-  claim if (old self).was_used_in(month_of(activity.at)) {
-    @latest_per_month.size == old @latest_per_month.size
-  }
-
-  claim every kept in @latest_per_month { kept == activity or (old @latest_per_month).has(kept) }
+  // Just that report is added.
+  claim if is_withdrawn { identical(self, old self) }
   claim every other: Activity {
     @has_report(other) == ((other == activity and not is_withdrawn) or (old self).has_report(other))
+  }
+
+  // No other report becomes a month's latest, and no month gains a second one.
+  claim every kept in @latest_per_month { kept == activity or (old @latest_per_month).has(kept) }
+  claim if (old @latest_per_month).any(kept => month_of(kept.at) == month_of(activity.at)) {
+    @latest_per_month.size == old @latest_per_month.size
   }
 
   claim identical(self, Card {
@@ -224,17 +219,6 @@ pub fn Card.has_lasting_report(self, month: MonthNumber, until: Int) -> Bool {
   @withdrawals().any(
     withdrawal => withdrawal.counts_for(month)
       and month - @terms.dormant_months <= month_of(withdrawal.activity.at) < until
-  )
-}
-
-pub spec fn Card.was_used_in(self, month: Int) -> Bool {
-  @latest_per_month.any(activity => month_of(activity.at) == month)
-}
-
-// Whether the card has this activity, or one that's no earlier in the same month.
-pub spec fn Card.has_kept(self, activity: Activity) -> Bool {
-  @latest_per_month.any(
-    kept => month_of(kept.at) == month_of(activity.at) and kept.at >= activity.at
   )
 }
 

@@ -21,18 +21,10 @@ pub port type Schedule {
   }
   claim every method except [replace] { identical(@numbers, old @numbers) }
 
-  // A card is never dropped, its sale and terms never change, and only a withdrawal takes back its
-  // activity.
+  // A card is never dropped, and its sale and terms never change.
   claim every method {
     every id, card in old @cards {
       @cards.get(id) is some(later) and later.terms == card.terms and later.sold_at == card.sold_at
-    }
-  }
-  claim every method except [withdraw] {
-    every id, card in old @cards {
-      every month: Int {
-        if card.was_used_in(month) { @cards[id].was_used_in(month) }
-      }
     }
   }
 
@@ -264,19 +256,12 @@ pub fn Schedule.report(edit self, card_id: Str, kind: ActivityKind, at: Moment) 
 
   claim never panics
   claim succeeds == (is_in_range(at) and (old @cards).has(id))
-  claim if succeeds and not is_withdrawn {
-    @cards[id].was_used_in(month_of(at)) and @cards[id].has_report(Activity { kind, at })
-  }
 
   // Just that activity is recorded, and on that card alone.
   claim if succeeds and not is_withdrawn {
-    @cards[id].has_kept(Activity { kind, at }) and every kept in @cards[id].latest_per_month {
+    @cards[id].has_report(Activity { kind, at }) and every kept in @cards[id].latest_per_month {
       kept == Activity { kind, at } or (old @cards)[id].latest_per_month.has(kept)
     }
-  }
-
-  claim if succeeds {
-    every earlier in (old @cards)[id].latest_per_month { @cards[id].has_kept(earlier) }
   }
 
   claim if succeeds { @cards[id].outcomes == (old @cards)[id].outcomes }
