@@ -1,9 +1,10 @@
-// One card's history, and the rules that decide its fees. Its reports are kept by reports.stet.
+// One card's history, and the rules that decide its fees. Its reports are kept by reports.stet,
+// and allowances.stet makes up for what an older version's copy lacks.
 //
 // A month's fee comes due as that month begins. So a card that's sold or used at any time in
 // January, with a period of 12 months, owes nothing until February 1 of the next year.
 
-part reports
+part reports, allowances
 
 import json { Json }
 import time { YearMonth }
@@ -20,8 +21,7 @@ pub type Card {
   // no longer to decide.
   pub readonly latest_per_month: List<Activity>,
 
-  // Every report of the months that have had several, in the order that they came. A copy that was
-  // saved before cards had this only knows of each month's latest.
+  // Every report of the months that have had several, in the order that they came.
   pub readonly all_in_busy_months: Set<Activity>?,
 
   // The reports that have been taken out of those two.
@@ -36,6 +36,7 @@ pub type Card {
   pub readonly failed_try: FailedTry?,
 
   // The latest month for which a request has gone to the ledger, whether or not it was answered.
+  // An older copy may lack it, so ask `was_sent`.
   pub readonly last_sent: YearMonth?,
 
   // The earliest time as of which the card has been closed, which may be in the future.
@@ -273,9 +274,6 @@ pub fn Card.start_request(edit self, now: Moment) -> Request? {
 pub fn Card.was_sent(self, month: MonthNumber) -> Bool {
   @sent_through() is some(latest) and month <= month_number(latest)
 }
-
-// A copy that was saved before cards had `last_sent` only knows of a request that failed.
-fn Card.sent_through(self) -> YearMonth? { @last_sent else @failed_try?.month }
 
 pub spec fn Card.owes_refund(self) -> Bool {
   any index in 0..@outcomes.size {

@@ -4,14 +4,14 @@ part of card
 
 // A report that was made by mistake. It still counts for the months that had begun when it was
 // withdrawn, since a restored copy can't tell which of those were sent, and for any other that was
-// known to have been sent. One that was saved before withdrawals had a time only has the second.
+// known to have been sent.
 pub data Withdrawal { activity: Activity, last_sent: YearMonth?, made_at: Moment? }
 
 pub fn Withdrawal.counts_for(self, month: Int) -> Bool { month < @first_month_without() }
 
 fn Withdrawal.first_month_without(self) -> Int {
-  unsent = if @last_sent is some(last) { month_number(last) + 1 } else { 0 }
-  if @made_at is some(at) { max(unsent, month_of(at) + 1) } else { unsent }
+  first_unsent = if @last_sent is some(last) { month_number(last) + 1 } else { 0 }
+  max(first_unsent, @first_month_not_begun())
 }
 
 // Reports may come late, out of order or more than once. One that has been withdrawn stays so.
@@ -88,12 +88,7 @@ pub fn Card.withdraw(edit self, activity: Activity, made_at: Moment) {
 
   claim @owes_refund() == (old self).owes_refund()
 
-  // A copy that was saved before cards had `last_sent` doesn't count its settled months as sent.
-  @last_sent = @sent_through()
-  if not @outcomes.is_empty() and not @was_sent(@scheduled_month() - 1) {
-    @last_sent = year_month(@scheduled_month() - 1)
-  }
-
+  @last_sent = @sent_or_settled_through()
   if @withdrawn is none { @withdrawn = [] }
   if edit @withdrawn is some(all) {
     all.push(Withdrawal { activity, last_sent: @last_sent, made_at })
