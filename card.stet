@@ -8,7 +8,7 @@ part reports, allowances
 
 import json { Json }
 import time { YearMonth }
-import ./months { MonthNumber, month_count, month_number, month_of, year_month }
+import ./months { Bound, MonthNumber, Span, month_count, month_number, month_of, year_month }
 import ./posting { Action, FailedTry, Outcome, Request }
 import ./terms { Activity, Terms }
 
@@ -152,8 +152,10 @@ pub fn Card.action_for(self, month: MonthNumber, now: Moment) -> Action {
   claim match result {
     :charge => true
     :stop | :void => @closed_at is not none
-    :waive(activity) => @is_latest(activity, month, month - @terms.dormant_months, month)
-    :cancel(activity) => month == month_of(now) and @is_latest(activity, month, month, month_count)
+    :waive(activity) =>
+      @is_latest(activity, month, from: month - @terms.dormant_months, until: month)
+    :cancel(activity) =>
+      month == month_of(now) and @is_latest(activity, month, from: month, until: month_count)
     :expire => month != month_of(now)
   }
 
@@ -161,7 +163,10 @@ pub fn Card.action_for(self, month: MonthNumber, now: Moment) -> Action {
   if @was_closed_by(month) { return :void }
   if @activity_in_period(month) is some(activity) { return :waive(activity) }
   if month != month_of(now) { return :expire }
-  if @latest_activity(month, month, month_count) is some(activity) { return :cancel(activity) }
+  if @latest_activity(Span.since(month), fee_month: month) is some(activity) {
+    return :cancel(activity)
+  }
+
   if @closed_at is none { :charge } else { :stop }
 }
 
@@ -176,28 +181,30 @@ fn Card.month_to_refund(self) -> Int? {
   }
 
   first = @first_fee_month()
-  for activity in @latest_per_month {
-    start = month_of(activity.at) + 1 - first
-    for index in max(start, 0)..min(start + @terms.dormant_months, @outcomes.size) {
-      if @outcomes[index] is :charged(_) { return first + index }
-    }
-  }
-
-  for withdrawal in @withdrawals() {
-    start = month_of(withdrawal.activity.at) + 1 - first
-    end = min(start + @terms.dormant_months, withdrawal.first_month_without() - first)
-    for index in max(start, 0)..min(end, @outcomes.size) {
-      if @outcomes[index] is :charged(_) { return first + index }
-    }
+  if @find_in_waived_months(months => first_charge(@outcomes, first, months)) is some(month) {
+    return month
   }
 
   prove every index in 0..@outcomes.size {
     @outcomes[index].cost() == 0 or not @was_used_in_period(first + index)
   }
 
-  closed = try @first_closed_month()
-  for index in max(closed - first, 0)..@outcomes.size {
-    if @outcomes[index] is :charged(_) { return first + index }
+  first_charge(@outcomes, first, Span.since(try @first_closed_month()))
+}
+
+// The earliest month in a span that has been charged, and not refunded. The outcomes start at the
+// month `first`.
+fn first_charge(outcomes: [Outcome], first: Bound, span: Span) -> Int? {
+  claim match result {
+    some(month) =>
+      span.from <= month < span.until and outcomes.get(month - first) is some(:charged(_))
+    none => every index, outcome in outcomes {
+      outcome is not :charged(_) or not (span.from <= first + index < span.until)
+    }
+  }
+
+  for index in max(span.from - first, 0)..min(span.until - first, outcomes.size) {
+    if outcomes[index] is :charged(_) { return first + index }
   }
 
   none
@@ -351,17 +358,7 @@ pub fn Card.note_failure(edit self, take failure: FailedTry) {
 pub fn Card.next_chargeable_month(self, now: Moment) -> Int {
   claim @is_chargeable(result, now) and not @is_chargeable(result - 1, now)
 
-  var month = max(@scheduled_month(), month_of(now))
-  for activity in @latest_per_month {
-    month = max(month, month_of(activity.at) + @terms.dormant_months + 1)
-  }
-
-  for withdrawal in @withdrawals() {
-    dormant_from = month_of(withdrawal.activity.at) + @terms.dormant_months + 1
-    month = max(month, min(dormant_from, withdrawal.first_month_without()))
-  }
-
-  month
+  max(max(@scheduled_month(), month_of(now)), @dormant_from())
 }
 
 // Whether a month is still to be settled, hasn't ended, and begins a whole period after every

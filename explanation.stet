@@ -2,7 +2,7 @@
 
 import time { YearMonth }
 import ./card { Card }
-import ./months { MonthNumber, month_count, month_number, month_of }
+import ./months { MonthNumber, Span, month_number, month_of }
 import ./posting { Action, FailedTry, Outcome }
 import ./terms { Activity, Terms }
 
@@ -34,20 +34,21 @@ pub fn explain(card: Card, month: YearMonth, now: Moment) -> Explanation {
   claim result.status == status(card, month, now, failure_to_show(card))
     and result.closed_at == card.closed_at
   claim match result.last_activity {
-    some(last) => card.is_latest(last, month_number(month), 0, month_number(month))
-    none => not card.was_used_between(month_number(month), 0, month_number(month))
+    some(last) => card.is_latest(last, month_number(month), from: 0, until: month_number(month))
+    none => not card.was_used_between(month_number(month), from: 0, until: month_number(month))
   }
 
+  number = month_number(month)
   told = status(card, month, now, failure_to_show(card))
   Explanation {
     month,
     terms: card.terms,
     sold_at: card.sold_at,
-    last_activity: card.latest_activity(month_number(month), 0, month_number(month)),
+    last_activity: card.latest_activity(Span.before(number), fee_month: number),
     status: told,
     closed_at: card.closed_at,
     is_yet_to_close: card.closed_at is some(at) and now < at,
-    unless_withdrawn: could_come_back(card, month_number(month), told),
+    unless_withdrawn: could_come_back(card, number, told),
   }
 }
 
@@ -55,11 +56,13 @@ pub fn explain(card: Card, month: YearMonth, now: Moment) -> Explanation {
 // schedule may yet hear of a withdrawal that was made before then.
 fn could_come_back(card: Card, month: MonthNumber, told: Status) -> Bool {
   if card.was_sent(month) { return false }
+
+  period = card.dormant_period(month)
   match told {
     // A restored copy may not know that this was charged, and then nothing but a waiver will do.
-    :unconfirmed(:waive(_), _) => not card.has_lasting_report(month, month)
-    :not_due(:waive(_) | :cancel(_)) | :unconfirmed(:cancel(_), _) =>
-      card.closed_at is none and not card.has_lasting_report(month, month_count)
+    :unconfirmed(:waive(_), _) => not card.has_lasting_report(period, fee_month: month)
+    :not_due(:waive(_) | :cancel(_)) | :unconfirmed(:cancel(_), _) => card.closed_at is none
+      and not card.has_lasting_report(Span.since(period.from), fee_month: month)
     else => false
   }
 }

@@ -19,3 +19,15 @@ pub fn year_month(number: MonthNumber) -> YearMonth {
 
 // A Moment can lie outside the calendar, and `month_of` would then give the wrong month.
 pub fn is_on_calendar(moment: Moment) -> Bool { time.min_millis <= moment.ms() <= time.max_millis }
+
+// A month that may be as much as the longest dormant period off either end of the calendar.
+pub type Bound = Int where -month_count <= it <= 2 * month_count
+
+// The time from the start of one month until the start of another.
+pub data Span { from: Bound, until: Bound }
+
+pub fn Span.before(month: Bound) -> Span { Span { from: 0, until: month } }
+
+pub fn Span.since(month: Bound) -> Span { Span { from: month, until: month_count } }
+
+pub fn Span.has(self, moment: Moment) -> Bool { @from <= month_of(moment) < @until }

@@ -3,7 +3,7 @@
 import time { YearMonth }
 import ./card { Card }
 import ./explanation { Explanation, explain }
-import ./months { MonthNumber, month_count, month_number, month_of }
+import ./months { MonthNumber, Span, month_count, month_number, month_of }
 import ./posting { Action, FailedTry, Outcome, Request }
 import ./terms { Activity, Fee, Money }
 
@@ -290,9 +290,13 @@ pub proof fn a_later_fee_ignores_withdrawn_reports(
     card.has_report(report) and from <= month_of(report.at) < until
   }
 
-  claim if card.latest_activity(month, from, until) is some(latest) {
-    card.has_report(latest) and every report: Activity {
-      if card.has_report(report) and from <= month_of(report.at) < until { report.at <= latest.at }
+  claim every span: Span {
+    if card.latest_activity(span, month) is some(latest) {
+      card.has_report(latest) and every report: Activity {
+        if card.has_report(report) and span.from <= month_of(report.at) < span.until {
+          report.at <= latest.at
+        }
+      }
     }
   }
 }

@@ -7,11 +7,30 @@ part of card
 // known to have been sent.
 pub data Withdrawal { activity: Activity, last_sent: YearMonth?, made_at: Moment? }
 
-pub fn Withdrawal.counts_for(self, month: Int) -> Bool { month < @first_month_without() }
-
+// The first month whose fee is decided without the report. The three methods below go by this, and
+// all other code goes by them.
 fn Withdrawal.first_month_without(self) -> Int {
   first_unsent = if @last_sent is some(last) { month_number(last) + 1 } else { 0 }
   max(first_unsent, @first_month_not_begun())
+}
+
+pub fn Withdrawal.counts_for(self, fee_month: Int) -> Bool { fee_month < @first_month_without() }
+
+// Whether the report is dated in a span, and still counts for a month's fee.
+fn Withdrawal.counts_in(self, span: Span, fee_month: Int) -> Bool {
+  @counts_for(fee_month) and span.has(@activity.at)
+}
+
+// The months whose fees the report still waives.
+fn Withdrawal.waived_months(self, terms: Terms) -> Span {
+  all = waived_months(@activity, terms)
+  Span { ..all, until: min(all.until, @first_month_without()) }
+}
+
+// The months whose fees have this activity in their dormant period.
+fn waived_months(activity: Activity, terms: Terms) -> Span {
+  from = month_of(activity.at) + 1
+  Span { from, until: from + terms.dormant_months }
 }
 
 // Reports may come late, out of order or more than once. One that has been withdrawn stays so.
@@ -111,29 +130,32 @@ pub fn Card.has_withdrawn(self, activity: Activity) -> Bool {
   @withdrawals().any(withdrawal => withdrawal.activity == activity)
 }
 
+// The time before a month's fee comes due, in which any activity waives it.
+pub fn Card.dormant_period(self, fee_month: MonthNumber) -> Span {
+  Span { from: fee_month - @terms.dormant_months, until: fee_month }
+}
+
 // The latest activity in the dormant period before a month's fee comes due. If there is one, the
 // fee must charge nothing.
 pub fn Card.activity_in_period(self, month: MonthNumber) -> Activity? {
   claim (result is not none) == @was_used_in_period(month)
   claim if result is some(latest) {
-    @is_latest(latest, month, month - @terms.dormant_months, month)
+    @is_latest(latest, month, from: month - @terms.dormant_months, until: month)
   }
 
-  @latest_activity(month, month - @terms.dormant_months, month)
+  @latest_activity(@dormant_period(month), fee_month: month)
 }
 
-// The latest activity that counts for a month's fee, from the start of one month until the start of
-// another.
-pub fn Card.latest_activity(self, month: Int, from: Int, until: Int) -> Activity? {
-  claim (result is not none) == @was_used_between(month, from, until)
-  claim if result is some(latest) { @is_latest(latest, month, from, until) }
+// The latest activity in a span, of those that count for a month's fee.
+pub fn Card.latest_activity(self, span: Span, fee_month: Int) -> Activity? {
+  claim (result is not none) == @was_used_between(fee_month, span.from, span.until)
+  claim if result is some(latest) { @is_latest(latest, fee_month, span.from, span.until) }
 
-  var latest = @latest_per_month
-    .filter(activity => from <= month_of(activity.at) < until)
-    .max_by(activity => activity.at)
+  var latest =
+    @latest_per_month.filter(activity => span.has(activity.at)).max_by(activity => activity.at)
   for withdrawal in @withdrawals() {
     activity = withdrawal.activity
-    if withdrawal.counts_for(month) and from <= month_of(activity.at) < until {
+    if withdrawal.counts_in(span, fee_month) {
       if latest is not some(other) or other.at < activity.at { latest = activity }
     }
   }
@@ -141,17 +163,40 @@ pub fn Card.latest_activity(self, month: Int, from: Int, until: Int) -> Activity
   latest
 }
 
-// Whether a report that's already withdrawn counts for a month's fee, from the start of its dormant
-// period until the start of another month. No withdrawal can change that.
-pub fn Card.has_lasting_report(self, month: MonthNumber, until: Int) -> Bool {
-  @withdrawals().any(
-    withdrawal => withdrawal.counts_for(month)
-      and month - @terms.dormant_months <= month_of(withdrawal.activity.at) < until
-  )
+// Whether a span has a report that's already withdrawn, and that counts for a month's fee. No
+// withdrawal can change that.
+pub fn Card.has_lasting_report(self, span: Span, fee_month: Int) -> Bool {
+  @withdrawals().any(withdrawal => withdrawal.counts_in(span, fee_month))
+}
+
+// Gives `find` the months that each report waives, in turn, and returns the first that it finds.
+fn Card.find_in_waived_months(self, find: fn(Span) -> Int?) -> Int? {
+  for activity in @latest_per_month {
+    if find(waived_months(activity, @terms)) is some(month) { return month }
+  }
+
+  for withdrawal in @withdrawals() {
+    if find(withdrawal.waived_months(@terms)) is some(month) { return month }
+  }
+
+  none
+}
+
+// The month from which no report stands in the way of a fee.
+fn Card.dormant_from(self) -> Int {
+  claim every fee_month: Int {
+    if fee_month >= 0 { @is_dormant(fee_month) == (fee_month >= result) }
+  }
+
+  var month = 0
+  for activity in @latest_per_month { month = max(month, waived_months(activity, @terms).until) }
+  for withdrawal in @withdrawals() { month = max(month, withdrawal.waived_months(@terms).until) }
+  month
 }
 
 // Whether any report that counts for a month's fee is from the start of one month until the start
-// of another.
+// of another. This and the spec functions below spell out their spans, so that a slip in Span or
+// `dormant_period` can't change them too.
 pub spec fn Card.was_used_between(self, month: Int, from: Int, until: Int) -> Bool {
   @latest_per_month.any(activity => from <= month_of(activity.at) < until)
     or @withdrawals().any(
@@ -161,12 +206,12 @@ pub spec fn Card.was_used_between(self, month: Int, from: Int, until: Int) -> Bo
 }
 
 pub spec fn Card.was_used_in_period(self, month: Int) -> Bool {
-  @was_used_between(month, month - @terms.dormant_months, month)
+  @was_used_between(month, from: month - @terms.dormant_months, until: month)
 }
 
 // Whether a month begins a whole period after every report that counts for its fee.
 pub spec fn Card.is_dormant(self, month: Int) -> Bool {
-  not @was_used_between(month, month - @terms.dormant_months, month_count)
+  not @was_used_between(month, from: month - @terms.dormant_months, until: month_count)
 }
 
 pub spec fn Card.is_latest(self, latest: Activity, month: Int, from: Int, until: Int) -> Bool {
