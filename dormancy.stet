@@ -5,7 +5,7 @@ pub module
 
 must only panic explicitly
 
-part schedule
+part schedule, refusals, clock_guard, runs, saving
 
 import json { Json }
 import time { YearMonth }

@@ -1,6 +1,8 @@
-// Every card and its next fee. No method waits, so activity can be reported while a fee is on its
-// way to the ledger. A panic in a method that edits it would end the issuer's whole process, so
-// each of those claims to have none.
+// Every card and its next fee, and the calls that tell it about cards or ask about them.
+//
+// No method of a Schedule waits, here or in another part, so activity can be reported while a fee
+// is on its way to the ledger. A panic in a method that edits it would end the issuer's whole
+// process, so each of those claims to have none.
 
 part of dormancy
 
@@ -76,43 +78,6 @@ pub port type Schedule {
 
 Schedule is Json { is_saved = true }
 
-pub type Refusal =
-  | unknown_card
-  | already_issued
-  | time_out_of_range
-  | before_sale
-  | card_closed
-  | already_replaced
-  | number_in_use
-  | unknown_report
-
-Refusal is Shown {
-  fn text(self) -> Text {
-    match self {
-      :unknown_card => "no card has been issued with that id"
-      :already_issued => "that card was issued with other terms, or at another time"
-      :time_out_of_range => "the time is outside the years 2000 to 9999"
-      :before_sale => "the time is before the card's sale"
-      :card_closed => "that card has been closed"
-      :already_replaced => "that number has already been replaced by another"
-      :number_in_use => "a card has, or once had, that number"
-      :unknown_report => "that card has no report of that kind at exactly that time"
-    }
-  }
-}
-
-const longest_gap = 35 * 24h
-
-// Why a run was refused. Either the clock is wrong, or there was an outage, which the issuer can
-// vouch for with `confirm_time`.
-pub data ClockJump { last_run: Moment, now: Moment }
-
-ClockJump is Shown {
-  fn text(self) -> Text {
-    "the clock says {@now}, which is more than 35 days past the last run at {@last_run}"
-  }
-}
-
 pub fn Schedule.new() -> Schedule {
   Schedule { cards: Map(), last_run: none, queue: none, numbers: none }
 }
@@ -141,83 +106,6 @@ fn Schedule.number_after(self, number: Str) -> Str? { @numbers?.after(number) }
 
 // Whether any card has, or once had, this number.
 fn Schedule.knows(self, number: Str) -> Bool { @cards.has(@first_number(number)) }
-
-// Reads what `save` wrote. Repeat any sales, reports, withdrawals, closings and replacements since
-// then, in order, before the next run, which finds out from the ledger about the fees since then.
-pub fn Schedule.restore(saved: Str) -> Schedule fails json.Error {
-  // However a schedule is spelled, it's restored exactly, unless the copy lacks a period.
-  claim every schedule: Schedule {
-    if json.spells(saved, schedule) and (saved == schedule.save() or has_every_period(saved)) {
-      succeeds
-    }
-  }
-
-  claim every schedule: Schedule {
-    if json.spells(saved, schedule) and succeeds { identical(result, schedule) }
-  }
-
-  claim if succeeds { saved == result.save() or has_every_period(saved) }
-
-  restored = json.decode_saved<Schedule>(saved)
-  prove every schedule: Schedule {
-    if json.is_copy(restored, schedule) { identical(restored, schedule) }
-  } by {
-    a_copy_is_identical(restored, schedule)
-  }
-
-  // A missing period has just been read as the usual one. A copy that isn't what `save` would write
-  // may only have been reformatted, so it's refused if it lacks one.
-  if restored.save() != saved { _ = json.decode<SavedPeriods>(saved) }
-  restored
-}
-
-proof fn a_copy_is_identical(got: Schedule, saved: Schedule) {
-  claim if json.is_copy(got, saved) { identical(got, saved) }
-
-  maps_go_by_entries()
-  if json.is_copy(got, saved) {
-    spec ours = got.cards.entry_list()
-    spec theirs = saved.cards.entry_list()
-    prove ours.size == theirs.size
-    prove every i in 0..ours.size { identical(ours[i], theirs[i]) } by {
-      a_card_is_identical(ours[i].value, theirs[i].value)
-    }
-
-    prove identical(ours, theirs)
-    prove identical(got.cards, saved.cards)
-    prove identical(got.queue, saved.queue)
-    prove identical(got.numbers, saved.numbers)
-  }
-}
-
-proof fn a_card_is_identical(got: Card, saved: Card) {
-  claim if json.is_copy(got, saved) { identical(got, saved) }
-
-  maps_go_by_entries()
-}
-
-spec fn has_every_period(saved: Str) -> Bool {
-  any periods: SavedPeriods { json.means(json.unmarked(saved), periods) }
-}
-
-// The part of a saved schedule that has a default in Terms, but that a copy mustn't leave out.
-data SavedPeriods is Json { cards: Map<Text, SavedCard> }
-data SavedCard { terms: SavedTerms }
-data SavedTerms { dormant_months: DormantMonths }
-
-// The whole schedule, as JSON.
-pub fn Schedule.save(self) -> Text {
-  claim json.spells(result, self)
-
-  json.encode(self)
-}
-
-// Systems send 1970-01-01 or 0001-01-01 for a missing date, which would make a new card dormant.
-const earliest_date = time.Date { year: 2000, month: 1, day: 1 }
-
-fn is_believable(at: Moment) -> Bool { at >= earliest_date.start_of_day() and is_on_calendar(at) }
-
-spec fn is_in_range(at: Moment) -> Bool { is_on_calendar(at) and time.date(at).year >= 2000 }
 
 // Adds a card with the terms that were printed on it. Repeating the same call changes nothing.
 pub fn Schedule.issue(edit self, card_id: Str, terms: Terms, sold_at: Moment) fails Refusal {
@@ -418,43 +306,6 @@ pub fn Schedule.replace(edit self, old_id: Str, new_id: Str) fails Refusal {
   if edit @numbers is some(numbers) { numbers.add(first, new_id) }
 }
 
-// Vouches for the present time, so that runs go ahead again after an outage of more than 35 days.
-// It becomes the last run's time even if that was later, so a mistake can be undone. It sends
-// nothing.
-pub fn Schedule.confirm_time(edit self, now: Moment) {
-  claim never panics
-  claim identical(self, Schedule { ..old self, last_run: now })
-
-  @last_run = now
-}
-
-// Counts a run at this time, or refuses it.
-internal fn Schedule.admit_run(edit self, now: Moment) fails ClockJump {
-  claim never panics
-  claim fails == (old self).has_jumped(now)
-  claim if fails {
-    identical(self, old self)
-  } else {
-    @last_run == max(old @last_run else now, now)
-  }
-
-  claim identical(self, Schedule { ..old self, last_run: @last_run })
-
-  @count_run(now)
-}
-
-fn Schedule.count_run(edit self, now: Moment) fails ClockJump {
-  if @last_run is some(last_run) and now - last_run > longest_gap {
-    fail ClockJump { last_run, now }
-  }
-
-  @last_run = max(@last_run else now, now)
-}
-
-spec fn Schedule.has_jumped(self, now: Moment) -> Bool {
-  @last_run is some(last_run) and now - last_run > 35 * 24h
-}
-
 // Says why a card's fee for a month was or wasn't charged. Asking doesn't count as activity.
 pub fn Schedule.explain(self, card_id: Str, month: YearMonth, now: Moment) -> Explanation
     fails Refusal {
@@ -485,134 +336,4 @@ pub fn Schedule.next_charge(self, card_id: Str, now: Moment) -> YearMonth? fails
   card = @cards.get(@first_number(card_id)) else fail :unknown_card
   if card.closed_at is not none { return none }
   year_month(try MonthNumber.of(card.next_chargeable_month(now)))
-}
-
-// The newest numbers of the cards that have a fee or a refund to settle, in the order to take them.
-// Cards that keep failing go after the others, except that one card at a time may hold first place,
-// even if it's failing, so that it gets a whole run. This looks at every card.
-pub fn Schedule.due_cards(self, now: Moment) -> List<Text> {
-  claim every id, card in @cards {
-    result.has(@newest_number(id)) == (card.next_request(now) is not none)
-  }
-
-  // Each card is listed once at most, and by no other number.
-  claim every number in result {
-    @knows(number)
-      and number == @newest_number(@first_number(number))
-      and result.count(other => other == number) == 1
-  }
-
-  var due = List<Text>()
-  for id, card in @cards {
-    if card.next_request(now) is not none { due.push(@newest_number(id)) }
-  }
-
-  if @queue is some(queue) { due.sort_by_int(id => queue.rank(@first_number(id))) }
-  due
-}
-
-// Lets the other due cards go ahead of one whose try has failed.
-internal fn Schedule.end_turn(edit self, failure: FailedTry, may_be_first: Bool) {
-  claim never panics
-  claim identical(self, Schedule { ..old self, queue: @queue })
-
-  var queue = @queue.take() else Queue.new()
-  queue.note_failure(
-    @first_number(failure.card_id),
-    was_canceled: failure.problem is :canceled,
-    may_be_first: may_be_first,
-    is_due: id => @cards.get(id)?.next_request(failure.at) is not none,
-    list_due: () => @cards.filter_map((_, card) => card.next_request(failure.at)?.card_id),
-  )
-  @queue = queue
-}
-
-// Returns the card's next request, which counts as sent from then on. Each one has its own reading
-// of the clock, so a jump in the middle of a run is refused too.
-internal fn Schedule.next_request(edit self, card_id: Str, now: Moment) -> Request?
-    fails Refusal | ClockJump {
-  spec id = (old self).first_number(card_id)
-
-  claim never panics
-  claim succeeds == ((old @cards).has(id) and not (old self).has_jumped(now))
-  claim if succeeds {
-    match (old @cards)[id].next_request(now) {
-      some(request) => result == Request { ..request, card_id: @newest_number(id) }
-      none => result is none
-    }
-  }
-
-  claim if fails {
-    identical(self, old self)
-  } else {
-    @last_run == max(old @last_run else now, now)
-  }
-
-  claim if succeeds and result is some(request) { @cards[id].was_sent(month_number(request.month)) }
-
-  claim if succeeds {
-    @cards[id].latest_per_month == (old @cards)[id].latest_per_month
-      and @cards[id].outcomes == (old @cards)[id].outcomes
-  }
-
-  claim every other: Text {
-    other == id or identical(@cards.get(other), (old @cards).get(other))
-  }
-
-  if not @knows(card_id) { fail Refusal.unknown_card }
-  @count_run(now)
-  var request = try @cards[@first_number(card_id)].start_request(now)
-  if @later_numbers(request.card_id).last() is some(newest) { request.card_id = newest }
-  request
-}
-
-// Records the ledger's answer to a request from `next_request`. Returns false, and changes nothing,
-// if a ledger that follows `Request.apply` couldn't have given it.
-internal fn Schedule.settle(edit self, request: Request, answer: Outcome) -> Bool fails Refusal {
-  spec id = (old self).first_number(request.card_id)
-  spec number = month_number(request.month)
-
-  claim never panics
-  claim succeeds == (old @cards).has(id)
-  claim if succeeds { result == (old @cards)[id].accepts(request, answer) }
-
-  // The month then holds the answer, or the refund that has overtaken it.
-  claim if succeeds and result {
-    @cards[id].outcome(number) is some(recorded)
-      and answer.can_become(recorded)
-      and (recorded == answer or recorded == (old @cards)[id].outcome(number))
-  }
-
-  // Nothing else changes, but for the card's failed try and its place.
-  claim if fails or not result { identical(self, old self) }
-  claim every other: Text {
-    other == id or identical(@cards.get(other), (old @cards).get(other))
-  }
-
-  claim if succeeds {
-    @cards[id].latest_per_month == (old @cards)[id].latest_per_month
-  }
-
-  claim if succeeds {
-    every other: MonthNumber {
-      other == number or @cards[id].outcome(other) == (old @cards)[id].outcome(other)
-    }
-  }
-
-  edit card = @cards.get(@first_number(request.card_id)) else fail :unknown_card
-  if not card.accepts(request, answer) { return false }
-  card.settle(month_number(request.month), answer)
-  if edit @queue is some(queue) { queue.forget(card.id) }
-  true
-}
-
-internal fn Schedule.note_failure(edit self, failure: FailedTry) fails Refusal {
-  claim never panics
-  claim succeeds == (old self).knows(failure.card_id)
-  claim every id, card in old @cards {
-    @cards[id].latest_per_month == card.latest_per_month and @cards[id].outcomes == card.outcomes
-  }
-
-  edit card = @cards.get(@first_number(failure.card_id)) else fail :unknown_card
-  card.note_failure(failure)
 }
