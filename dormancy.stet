@@ -12,7 +12,7 @@ import time { YearMonth }
 import ./card { Card, Withdrawal }
 import ./explanation
 import ./months { MonthNumber, is_on_calendar, month_count, month_number, month_of, year_month }
-import ./numbers { Numbers }
+import ./numbers { Numbers, first_number, later_numbers, newest_number, number_after }
 import ./posting
 import ./queue { Queue }
 import ./terms

@@ -22,12 +22,6 @@ pub Numbers is Json
 
 pub fn Numbers.new() -> Numbers { Numbers { later: Map(), places: Map() } }
 
-// The number that replaced this one.
-pub fn Numbers.after(self, number: Str) -> Str? {
-  place = @places.get(number) else return try (try @later.get(number)).first()
-  try @later[place.first].get(place.index + 1)
-}
-
 pub fn Numbers.add(edit self, first: Str, number: Str) {
   require not @places.has(number)
 
@@ -35,4 +29,32 @@ pub fn Numbers.add(edit self, first: Str, number: Str) {
   place = Place { first, index: numbers.size }
   numbers.push(number)
   @places[number] = place
+}
+
+// The number that a card was sold under, given any that it has had. Any other stands for itself.
+// Like the lookups below, it takes none for a schedule that has never replaced a card.
+pub fn first_number(numbers: Numbers?, number: Str) -> Str {
+  if numbers is some(known) and known.places.get(number) is some(place) {
+    place.first
+  } else {
+    number
+  }
+}
+
+// The numbers that a card has been given since its sale, in turn.
+pub fn later_numbers(numbers: Numbers?, first: Str) -> [Text] {
+  if numbers is some(known) and known.later.get(first) is some(later) { later } else { [] }
+}
+
+pub fn newest_number(numbers: Numbers?, first: Str) -> Str {
+  claim if first_number(numbers, first) == first { first_number(numbers, result) == first }
+
+  later_numbers(numbers, first).last() else first
+}
+
+// The number that replaced this one.
+pub fn number_after(numbers: Numbers?, number: Str) -> Str? {
+  known = try numbers
+  place = known.places.get(number) else return try later_numbers(numbers, number).first()
+  try known.later[place.first].get(place.index + 1)
 }

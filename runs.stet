@@ -8,22 +8,25 @@ part of dormancy
 // even if it's failing, so that it gets a whole run. This looks at every card.
 pub fn Schedule.due_cards(self, now: Moment) -> List<Text> {
   claim every id, card in @cards {
-    result.has(@newest_number(id)) == (card.next_request(now) is not none)
+    result.has(newest_number(@numbers, id)) == (card.next_request(now) is not none)
   }
 
   // Each card is listed once at most, and by no other number.
   claim every number in result {
     @knows(number)
-      and number == @newest_number(@first_number(number))
+      and number == newest_number(@numbers, first_number(@numbers, number))
       and result.count(other => other == number) == 1
   }
 
   var due = List<Text>()
   for id, card in @cards {
-    if card.next_request(now) is not none { due.push(@newest_number(id)) }
+    if card.next_request(now) is not none { due.push(newest_number(@numbers, id)) }
   }
 
-  if @queue is some(queue) { due.sort_by_int(id => queue.rank(@first_number(id))) }
+  if @queue is some(queue) {
+    due.sort_by_int(id => queue.rank(first_number(@numbers, id)))
+  }
+
   due
 }
 
@@ -31,13 +34,13 @@ pub fn Schedule.due_cards(self, now: Moment) -> List<Text> {
 // of the clock, so a jump in the middle of a run is refused too.
 internal fn Schedule.next_request(edit self, card_id: Str, now: Moment) -> Request?
     fails Refusal | ClockJump {
-  spec id = (old self).first_number(card_id)
+  spec id = first_number(old @numbers, card_id)
 
   claim never panics
   claim succeeds == ((old @cards).has(id) and not (old self).has_jumped(now))
   claim if succeeds {
     match (old @cards)[id].next_request(now) {
-      some(request) => result == Request { ..request, card_id: @newest_number(id) }
+      some(request) => result == Request { ..request, card_id: newest_number(@numbers, id) }
       none => result is none
     }
   }
@@ -61,15 +64,17 @@ internal fn Schedule.next_request(edit self, card_id: Str, now: Moment) -> Reque
 
   if not @knows(card_id) { fail Refusal.unknown_card }
   @count_run(now)
-  var request = try @cards[@first_number(card_id)].start_request(now)
-  if @later_numbers(request.card_id).last() is some(newest) { request.card_id = newest }
+  first = first_number(@numbers, card_id)
+  var request = try @cards[first].start_request(now)
+  newest = newest_number(@numbers, first)
+  if newest != first { request.card_id = newest }  // The card only knows its first number.
   request
 }
 
 // Records the ledger's answer to a request from `next_request`. Returns false, and changes nothing,
 // if a ledger that follows `Request.apply` couldn't have given it.
 internal fn Schedule.settle(edit self, request: Request, answer: Outcome) -> Bool fails Refusal {
-  spec id = (old self).first_number(request.card_id)
+  spec id = first_number(old @numbers, request.card_id)
   spec number = month_number(request.month)
 
   claim never panics
@@ -99,7 +104,7 @@ internal fn Schedule.settle(edit self, request: Request, answer: Outcome) -> Boo
     }
   }
 
-  edit card = @cards.get(@first_number(request.card_id)) else fail :unknown_card
+  edit card = @cards.get(first_number(@numbers, request.card_id)) else fail :unknown_card
   if not card.accepts(request, answer) { return false }
   card.settle(month_number(request.month), answer)
   if edit @queue is some(queue) { queue.forget(card.id) }
@@ -113,7 +118,7 @@ internal fn Schedule.note_failure(edit self, failure: FailedTry) fails Refusal {
     @cards[id].latest_per_month == card.latest_per_month and @cards[id].outcomes == card.outcomes
   }
 
-  edit card = @cards.get(@first_number(failure.card_id)) else fail :unknown_card
+  edit card = @cards.get(first_number(@numbers, failure.card_id)) else fail :unknown_card
   card.note_failure(failure)
 }
 
@@ -124,7 +129,7 @@ internal fn Schedule.end_turn(edit self, failure: FailedTry, may_be_first: Bool)
 
   var queue = @queue.take() else Queue.new()
   queue.note_failure(
-    @first_number(failure.card_id),
+    first_number(@numbers, failure.card_id),
     was_canceled: failure.problem is :canceled,
     may_be_first: may_be_first,
     is_due: id => @cards.get(id)?.next_request(failure.at) is not none,

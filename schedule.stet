@@ -82,30 +82,8 @@ pub fn Schedule.new() -> Schedule {
   Schedule { cards: Map(), last_run: none, queue: none, numbers: none }
 }
 
-// The number that a card was sold under, given any that it has had. Any other stands for itself.
-fn Schedule.first_number(self, number: Str) -> Str {
-  if @numbers is some(numbers) and numbers.places.get(number) is some(place) {
-    place.first
-  } else {
-    number
-  }
-}
-
-// The numbers that a card has been given since its sale, in turn.
-fn Schedule.later_numbers(self, first: Str) -> [Text] {
-  if @numbers is some(numbers) and numbers.later.get(first) is some(later) { later } else { [] }
-}
-
-fn Schedule.newest_number(self, first: Str) -> Str {
-  claim if @cards.has(first) { @first_number(result) == first }
-
-  @later_numbers(first).last() else first
-}
-
-fn Schedule.number_after(self, number: Str) -> Str? { @numbers?.after(number) }
-
 // Whether any card has, or once had, this number.
-fn Schedule.knows(self, number: Str) -> Bool { @cards.has(@first_number(number)) }
+fn Schedule.knows(self, number: Str) -> Bool { @cards.has(first_number(@numbers, number)) }
 
 // Adds a card with the terms that were printed on it. Repeating the same call changes nothing.
 pub fn Schedule.issue(edit self, card_id: Str, terms: Terms, sold_at: Moment) fails Refusal {
@@ -126,7 +104,7 @@ pub fn Schedule.issue(edit self, card_id: Str, terms: Terms, sold_at: Moment) fa
   claim if fails { identical(self, old self) }
 
   if not is_believable(sold_at) { fail :time_out_of_range }
-  if @first_number(card_id) != card_id { fail :number_in_use }
+  if first_number(@numbers, card_id) != card_id { fail :number_in_use }
   if @cards.get(card_id) is some(card) {
     if card.terms != terms or card.sold_at != sold_at { fail :already_issued }
     return
@@ -138,7 +116,7 @@ pub fn Schedule.issue(edit self, card_id: Str, terms: Terms, sold_at: Moment) fa
 // Records a purchase, a reload or a balance check, with the time at which it happened. Reports may
 // come late, out of order or more than once. One that has been withdrawn changes nothing.
 pub fn Schedule.report(edit self, card_id: Str, kind: ActivityKind, at: Moment) fails Refusal {
-  spec id = (old self).first_number(card_id)
+  spec id = first_number(old @numbers, card_id)
   spec is_withdrawn =
     (old @cards).get(id) is some(card) and card.has_withdrawn(Activity { kind, at })
 
@@ -159,7 +137,7 @@ pub fn Schedule.report(edit self, card_id: Str, kind: ActivityKind, at: Moment) 
   }
 
   if not is_believable(at) { fail :time_out_of_range }
-  edit card = @cards.get(@first_number(card_id)) else fail :unknown_card
+  edit card = @cards.get(first_number(@numbers, card_id)) else fail :unknown_card
   card.report(Activity { kind, at })
 }
 
@@ -169,7 +147,7 @@ pub fn Schedule.report(edit self, card_id: Str, kind: ActivityKind, at: Moment) 
 // another time.
 pub fn Schedule.withdraw(edit self, card_id: Str, kind: ActivityKind, at: Moment, made_at: Moment)
     fails Refusal {
-  spec id = (old self).first_number(card_id)
+  spec id = first_number(old @numbers, card_id)
   spec report = Activity { kind, at }
   spec is_repeat = (old @cards).get(id) is some(card) and card.has_withdrawn(report)
 
@@ -224,7 +202,7 @@ pub fn Schedule.withdraw(edit self, card_id: Str, kind: ActivityKind, at: Moment
 
   if not is_believable(made_at) { fail :time_out_of_range }
   activity = Activity { kind, at }
-  edit card = @cards.get(@first_number(card_id)) else fail :unknown_card
+  edit card = @cards.get(first_number(@numbers, card_id)) else fail :unknown_card
   if card.has_withdrawn(activity) { return }
   if not card.has_report(activity) { fail :unknown_report }
   card.withdraw(activity, made_at)
@@ -234,7 +212,7 @@ pub fn Schedule.withdraw(edit self, card_id: Str, kind: ActivityKind, at: Moment
 // this time is refunded if it was taken. A closing may come late or more than once, and the
 // earliest time stands.
 pub fn Schedule.close(edit self, card_id: Str, at: Moment) fails Refusal {
-  spec id = (old self).first_number(card_id)
+  spec id = first_number(old @numbers, card_id)
 
   claim never panics
   claim succeeds == (is_in_range(at) and (old @cards).get(id) is some(card) and card.sold_at <= at)
@@ -254,7 +232,7 @@ pub fn Schedule.close(edit self, card_id: Str, at: Moment) fails Refusal {
   }
 
   if not is_believable(at) { fail :time_out_of_range }
-  edit card = @cards.get(@first_number(card_id)) else fail :unknown_card
+  edit card = @cards.get(first_number(@numbers, card_id)) else fail :unknown_card
   if at < card.sold_at { fail :before_sale }
   card.close(at)
 }
@@ -262,44 +240,44 @@ pub fn Schedule.close(edit self, card_id: Str, at: Moment) fails Refusal {
 // Gives a card a new number. It's still the same card, and its earlier numbers go on working here.
 // The ledger has to move the balance. Repeating the same call changes nothing.
 pub fn Schedule.replace(edit self, old_id: Str, new_id: Str) fails Refusal {
-  spec id = (old self).first_number(old_id)
-  spec is_repeat = (old self).number_after(old_id) == new_id
+  spec id = first_number(old @numbers, old_id)
+  spec is_repeat = number_after(old @numbers, old_id) == new_id
 
   claim never panics
   claim succeeds
     == (is_repeat
       or ((old @cards).get(id) is some(card)
         and card.closed_at is none
-        and (old self).newest_number(id) == old_id
+        and newest_number(old @numbers, id) == old_id
         and not (old self).knows(new_id)))
   claim if fails or is_repeat { identical(self, old self) }
 
   // The new number stands for the same card, and no card's terms, activity or fees change.
   claim if succeeds {
-    @first_number(new_id) == id and @number_after(old_id) == new_id
+    first_number(@numbers, new_id) == id and number_after(@numbers, old_id) == new_id
   }
 
-  claim if succeeds and not is_repeat { @newest_number(id) == new_id }
+  claim if succeeds and not is_repeat { newest_number(@numbers, id) == new_id }
   claim identical(self, Schedule { ..old self, numbers: @numbers })
 
   // No other number changes its card, no replacement is forgotten, and other cards keep theirs.
   claim every other: Text {
-    other == new_id or @first_number(other) == (old self).first_number(other)
+    other == new_id or first_number(@numbers, other) == first_number(old @numbers, other)
   }
 
   claim every other: Text {
-    other == old_id or @number_after(other) == (old self).number_after(other)
+    other == old_id or number_after(@numbers, other) == number_after(old @numbers, other)
   }
 
   claim every other: Text {
-    other == id or @later_numbers(other) == (old self).later_numbers(other)
+    other == id or later_numbers(@numbers, other) == later_numbers(old @numbers, other)
   }
 
-  if @number_after(old_id) == new_id { return }
-  first: Text = @first_number(old_id)
+  if number_after(@numbers, old_id) == new_id { return }
+  first: Text = first_number(@numbers, old_id)
   card = @cards.get(first) else fail :unknown_card
   if card.closed_at is not none { fail :card_closed }
-  if @newest_number(first) != old_id { fail :already_replaced }
+  if newest_number(@numbers, first) != old_id { fail :already_replaced }
   if @knows(new_id) { fail :number_in_use }
 
   if @numbers is none { @numbers = Numbers.new() }
@@ -309,19 +287,19 @@ pub fn Schedule.replace(edit self, old_id: Str, new_id: Str) fails Refusal {
 // Says why a card's fee for a month was or wasn't charged. Asking doesn't count as activity.
 pub fn Schedule.explain(self, card_id: Str, month: YearMonth, now: Moment) -> Explanation
     fails Refusal {
-  spec id = @first_number(card_id)
+  spec id = first_number(@numbers, card_id)
 
   claim succeeds == @cards.has(id)
   claim if succeeds { result == explanation.explain(@cards[id], month, now) }
 
-  card = @cards.get(@first_number(card_id)) else fail :unknown_card
+  card = @cards.get(first_number(@numbers, card_id)) else fail :unknown_card
   explanation.explain(card, month, now)
 }
 
 // The month of the card's next charge, if it stays unused and its balance covers the fee. Returns
 // none if the card is closed, or if that would be after the year 9999.
 pub fn Schedule.next_charge(self, card_id: Str, now: Moment) -> YearMonth? fails Refusal {
-  spec id = @first_number(card_id)
+  spec id = first_number(@numbers, card_id)
 
   claim succeeds == @cards.has(id)
   claim if succeeds {
@@ -333,7 +311,7 @@ pub fn Schedule.next_charge(self, card_id: Str, now: Moment) -> YearMonth? fails
     }
   }
 
-  card = @cards.get(@first_number(card_id)) else fail :unknown_card
+  card = @cards.get(first_number(@numbers, card_id)) else fail :unknown_card
   if card.closed_at is not none { return none }
   year_month(try MonthNumber.of(card.next_chargeable_month(now)))
 }
