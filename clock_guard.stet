@@ -24,7 +24,9 @@ pub fn Schedule.confirm_time(edit self, now: Moment) {
   @last_run = now
 }
 
-// Counts a run at this time, or refuses it.
+// Counts a run at this time, or refuses it. `run_due`'s claims are about its one call of this, as
+// an operation of Fees, and Stet rejects them if `next_request` calls it too. So the work is in
+// `count_run`, which both use.
 internal fn Schedule.admit_run(edit self, now: Moment) fails ClockJump {
   claim never panics
   claim fails == (old self).has_jumped(now)
