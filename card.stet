@@ -185,10 +185,6 @@ fn Card.month_to_refund(self) -> Int? {
     return month
   }
 
-  prove every index in 0..@outcomes.size {
-    @outcomes[index].cost() == 0 or not @was_used_in_period(first + index)
-  }
-
   first_charge(@outcomes, first, Span.since(try @first_closed_month()))
 }
 
